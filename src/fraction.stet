@@ -1,0 +1,100 @@
+// Exact fractions of any size. They are never negative, as no quantity in a network is.
+import big { Nat }
+import ./ratio { Ratio }
+
+// Always in lowest terms, so `==` compares values.
+pub type Fraction { top: Nat, bottom: Nat } where not bottom.is_zero()
+
+pub type Positive = Fraction where not it.is_zero()
+
+pub spec fn Fraction.value(self) -> Ratio { Ratio { top: @top.value(), bottom: @bottom.value() } }
+
+pub fn Fraction.whole(n: u64) -> Fraction {
+  claim result.value() == ratio.whole(n)
+
+  Fraction { top: Nat.from_u64(n), bottom: Nat.from_u64(1) }
+}
+
+pub fn Fraction.zero() -> Fraction { Fraction.whole(0) }
+
+pub fn Fraction.is_zero(self) -> Bool {
+  claim result == (@value().top == 0)
+
+  @top.is_zero()
+}
+
+// Returns -1, 0 or 1, as this is less than, equal to or greater than `other`.
+pub fn Fraction.compare(self, other: Fraction) -> Int {
+  claim (result < 0) == @value().below(other.value())
+  claim (result == 0) == @value().equals(other.value())
+  claim (result <= 0) == @value().at_most(other.value())
+
+  if @bottom == other.bottom { return @top.compare(other.top) }
+  @top.mul(other.bottom).compare(other.top.mul(@bottom))
+}
+
+pub fn Fraction.is_below(self, other: Fraction) -> Bool { @compare(other) < 0 }
+
+pub fn Fraction.plus(self, other: Fraction) -> Fraction {
+  claim result.value().equals(@value().plus(other.value()))
+
+  bottoms = factor(@bottom, other.bottom)
+  over_common_bottom(@top.mul(bottoms.right).add(other.top.mul(bottoms.left)), bottoms)
+}
+
+// Returns none if `other` is larger.
+pub fn Fraction.minus(self, other: Fraction) -> Fraction? {
+  claim (result is none) == @value().below(other.value())
+  claim if result is some(rest) { rest.value().plus(other.value()).equals(@value()) }
+
+  bottoms = factor(@bottom, other.bottom)
+  top = try @top.mul(bottoms.right).checked_sub(other.top.mul(bottoms.left))
+  over_common_bottom(top, bottoms)
+}
+
+pub fn Fraction.times(self, other: Fraction) -> Fraction {
+  claim result.value().equals(@value().times(other.value()))
+
+  first = factor(@top, other.bottom)
+  second = factor(other.top, @bottom)
+  Fraction { top: first.left.mul(second.left), bottom: first.right.mul(second.right) }
+}
+
+pub fn Fraction.over(self, divisor: Positive) -> Fraction {
+  claim result.value().times(divisor.value()).equals(@value())
+
+  @times(Fraction { top: divisor.bottom, bottom: divisor.top })
+}
+
+// Two numbers, written as `common * left` and `common * right`.
+data Factored { common: Nat, left: Nat, right: Nat }
+
+// Takes the greatest common divisor out of both numbers. The operations above cancel before they
+// multiply, which is far cheaper than reducing afterward when only one operand is long.
+fn factor(a: Nat, b: Nat) -> Factored {
+  require not b.is_zero()
+  claim result.common.value() > 0 and result.right.value() > 0
+  claim a.value() == result.common.value() * result.left.value()
+  claim b.value() == result.common.value() * result.right.value()
+
+  common = a.gcd(b)
+  Factored { left: divide_exactly(a, common), right: divide_exactly(b, common), common }
+}
+
+fn divide_exactly(number: Nat, divisor: Nat) -> Nat {
+  claim divisor.value() > 0 and number.value() == divisor.value() * result.value()
+
+  division = number.div_rem(divisor) else panic("a common divisor isn't zero")
+  if not division.remainder.is_zero() { panic("a common divisor leaves no remainder") }
+  division.quotient
+}
+
+// Returns `top` over the least common multiple of two denominators. In a sum or a difference of
+// reduced fractions, only their common factor can cancel.
+fn over_common_bottom(top: Nat, bottoms: Factored) -> Fraction {
+  claim result.top.value() * bottoms.common.value() * bottoms.left.value() * bottoms.right.value()
+    == top.value() * result.bottom.value()
+
+  reduced = factor(top, bottoms.common)
+  Fraction { top: reduced.left, bottom: reduced.right.mul(bottoms.left).mul(bottoms.right) }
+}
