@@ -1,6 +1,9 @@
 // Exact fractions of any size. They are never negative, as no quantity in a network is.
 import big { Nat }
+import system
 import ./ratio { Ratio }
+
+const decimal_places = 3
 
 // Always in lowest terms, so `==` compares values.
 pub type Fraction { top: Nat, bottom: Nat } where not bottom.is_zero()
@@ -64,6 +67,47 @@ pub fn Fraction.over(self, divisor: Positive) -> Fraction {
   claim result.value().times(divisor.value()).equals(@value())
 
   @times(Fraction { top: divisor.bottom, bottom: divisor.top })
+}
+
+// Prints as 10 or 10/3.
+Fraction is Shown {
+  fn text(self) -> Text {
+    if @bottom.to_u64() == 1 { "{@top}" } else { "{@top}/{@bottom}" }
+  }
+}
+
+// Reads 10, 2.5 or 10/3.
+pub Fraction is FromText {
+  fn read(text: Str) -> Fraction? {
+    if text.cut('/') is (top, some(bottom)) { return quotient(try digits(top), try digits(bottom)) }
+    if text.cut('.') is (units, some(places)) {
+      scale = Nat.from_u64(10).pow(places.size)
+      return quotient((try digits(units)).mul(scale).add(try digits(places)), scale)
+    }
+
+    quotient(try digits(text), Nat.from_u64(1))
+  }
+}
+
+// Returns a short decimal for people to read. It begins with ~ if it had to be rounded.
+pub fn Fraction.decimal(self) -> Text {
+  scaled = @top.mul(Nat.from_u64(10).pow(decimal_places))
+  division = scaled.div_rem(@bottom) else panic("a denominator isn't zero")
+  rounds_up = division.remainder.shl(1).compare(@bottom) >= 0
+  rounded = if rounds_up { division.quotient.add(Nat.from_u64(1)) } else { division.quotient }
+
+  padded = rounded.decimal().pad_start(decimal_places + 1, '0')
+  point = padded.size - decimal_places
+  number = "{padded[..point]}.{padded[point..]}"
+  if division.remainder.is_zero() { number } else { "~{number}" }
+}
+
+fn digits(text: Str) -> Nat? { Nat.parse_decimal(text, system.no_limit) }
+
+fn quotient(top: Nat, bottom: Nat) -> Fraction? {
+  if bottom.is_zero() { return none }
+  reduced = factor(top, bottom)
+  Fraction { top: reduced.left, bottom: reduced.right }
 }
 
 // Two numbers, written as `common * left` and `common * right`.

@@ -39,3 +39,35 @@ test "a sum stays exact far beyond 64 bits" {
 
   expect sum == Fraction.whole(1)
 }
+
+test "whole numbers, decimals and quotients are read exactly" {
+  expect Fraction.read("007") == fraction(7, 1)
+  expect Fraction.read("0.1") == fraction(1, 10)
+  expect Fraction.read("2.050") == fraction(41, 20)
+  expect Fraction.read("4/6") == fraction(2, 3)
+  expect Fraction.read("0/5") == Fraction.zero()
+}
+
+test "nothing else is a number" {
+  text = each("", "-1", "+1", "1/0", "1/", "/2", ".5", "5.", "1.2.3", "1/2/3", "1.5/2", "1e3", " 1")
+  expect Fraction.read(text) is none
+}
+
+test "what is printed reads back" (top: u16, bottom: Bottom) {
+  expect Fraction.read("{fraction(top, bottom)}") == fraction(top, bottom)
+}
+
+test "a long number reads back" {
+  text = "1{"0".repeat(6000)}/3"
+  expect Fraction.read(text).map(number => "{number}") == text
+}
+
+test "a decimal is marked only if it was rounded" {
+  expect fraction(0, 1).decimal() == "0.000"
+  expect fraction(81, 8).decimal() == "10.125"
+  expect fraction(10, 3).decimal() == "~3.333"
+  expect fraction(2, 3).decimal() == "~0.667"
+  expect fraction(1, 2000).decimal() == "~0.001"
+  expect fraction(1, 2001).decimal() == "~0.000"
+  expect fraction(99_999, 10_000).decimal() == "~10.000"
+}
