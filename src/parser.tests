@@ -1,0 +1,65 @@
+fn number(text: Str) -> Fraction { Fraction.read(text) else panic("a test's number is valid") }
+
+fn complaint(text: Str) -> Text {
+  _ = parse(text) catch e { return "{e.number}: {e.problem}" }
+  "accepted"
+}
+
+test "a network is read, whatever the order of its links and options" {
+  text = """
+    # Two ways across.
+    link north 10
+    flow video demand 8 minimum 0.5 weight 2  # the largest customer
+      path 1/3 north core#1
+      path 2/3 core#1
+
+    flow mail demand 1
+      path 1 north
+      path 0 core#1
+    link core#1 7/2
+    """
+
+  video = Flow { name: "video", weight: number("2"), minimum: number("1/2"), demand: number("8") }
+  mail = Flow { name: "mail", weight: number("1"), minimum: number("0"), demand: number("1") }
+  third = Crossing { flow: 0, part: number("1/3") }
+  rest = Crossing { flow: 0, part: number("2/3") }
+  all_mail = Crossing { flow: 1, part: number("1") }
+  north = Link { name: "north", capacity: number("10"), crossings: [third, all_mail] }
+  core = Link { name: "core#1", capacity: number("3.5"), crossings: [third, rest] }
+  expect parse(text) == Network { links: [north, core], flows: [video, mail] }
+  expect parse("\u{feff}" + text.replace("\n", "\r\n")) == parse(text)
+}
+
+test "an empty file is an empty network" { expect parse("") == Network { links: [], flows: [] } }
+
+test "a mistake in a link is reported with its line" {
+  expect complaint("\nlnk a 1") == "2: expected link, flow or path, but found lnk"
+  expect complaint(each("link", "link a", "link a 1 2")) == "1: expected link NAME CAPACITY"
+  expect complaint("link a -1") == "1: expected a number such as 10, 2.5 or 1/3, but found -1"
+  expect complaint("link a 1\nlink a 2") == "2: there is already a link named a"
+  expect complaint("link a\u{1b}[2J 1") == "1: a name can't contain a control character"
+}
+
+test "a mistake in a flow is reported with its line" {
+  expect complaint(each("flow", "flow f demand", "flow demand 1"))
+    == "1: expected flow NAME [weight NUMBER] [minimum NUMBER] demand NUMBER"
+  expect complaint("flow f min 1") == "1: expected weight, minimum or demand, but found min"
+  expect complaint("flow f demand 1 demand 2") == "1: demand is given twice"
+  expect complaint("flow f weight 1") == "1: f has no demand"
+  expect complaint("flow f weight 0 demand 1") == "1: a weight has to be above 0"
+  expect complaint("flow f minimum 2 demand 1") == "1: the demand of f is below its minimum"
+  expect complaint("flow \u{202e}f demand 1") == "1: a name can't contain a control character"
+  expect complaint("link a 1\nflow f demand 1\npath 1 a\nflow f demand 2")
+    == "4: there is already a flow named f"
+}
+
+test "paths have to carry all of a flow's traffic, over known links" {
+  start = "link a 1\nflow f demand 1\n"
+  expect complaint("path 1 a") == "1: a path has to come after its flow"
+  expect complaint(start) == "2: the paths of f add up to 0, and not to 1"
+  expect complaint(start + "path 0.333 a\npath 2/3 a")
+    == "2: the paths of f add up to 2999/3000, and not to 1"
+  expect complaint(start + "path 1 a\npath 1 a") == "2: the paths of f add up to 2, and not to 1"
+  expect complaint(start + "path 1") == "3: expected path FRACTION LINK..."
+  expect complaint(start + "path 1 a\npath 0 b") == "4: there is no link named b"
+}
