@@ -2,7 +2,7 @@
 // times that level, until the flow is satisfied or a link that it crosses is full.
 //
 // The level jumps from one such event to the next, and freezing a flow updates only its own links.
-import ./fraction { Fraction, Positive }
+import ./fraction { Fraction }
 import ./loads
 import ./network { Flow, Network }
 
@@ -105,6 +105,8 @@ fn Filling.freeze(edit self, flow: Int, level: Fraction) {
 }
 
 // Returns none if no flow on the link is still rising.
-fn Room.full_at(self) -> Fraction? { @spare.over(try Positive.of(@weight)) }
+fn Room.full_at(self) -> Fraction? {
+  if @weight.is_zero() { none } else { @spare.over(@weight) }
+}
 
 fn is_sooner(a: Forecast, b: Forecast) -> Bool { a.level.is_below(b.level) }

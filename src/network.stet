@@ -1,5 +1,6 @@
 // Links, and the flows that cross them. Each is known by its position in the Network's list.
 import ./fraction { Fraction, Positive }
+import ./ratio { Ratio }
 
 pub data Flow { name: Text, weight: Positive, minimum: Fraction, demand: Fraction }
   where not demand.is_below(minimum)
@@ -14,3 +15,13 @@ pub data Network { links: List<Link>, flows: List<Flow> }
   where every link in links {
     every crossing in link.crossings { crossing.flow < flows.size }
   }
+
+pub spec fn Flow.rate_at_level(self, level: Fraction) -> Ratio {
+  @minimum.value().plus(@weight.value().times(level.value()))
+}
+
+pub fn Flow.rate_at(self, level: Fraction) -> Fraction {
+  claim result.value().equals(@rate_at_level(level))
+
+  @minimum.plus(@weight.times(level))
+}

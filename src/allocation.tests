@@ -1,0 +1,56 @@
+import ./parser { parse }
+
+const two_links = """
+  link a 4
+  link b 10
+  flow both demand 9
+    path 1 a b
+  flow near demand 9
+    path 1 a
+  flow far demand 7
+    path 1 b
+  """
+
+fn numbers(text: Str) -> List<Fraction> {
+  text.words().map(word => Fraction.read(word) else panic("a test's number is valid"))
+}
+
+test "fair levels are accepted, and give rates, loads and bottlenecks" {
+  expected = Allocation {
+    levels: numbers("2 2 7"),
+    rates: numbers("2 2 7"),
+    bottlenecks: [[0], [0], []],
+    loads: numbers("4 9"),
+  }
+
+  expect accept(parse(two_links), numbers("2 2 7")) == expected
+  expect allocate(parse(two_links)) == expected
+}
+
+test "levels that break a rule are refused" {
+  network = parse(two_links)
+  expect accept(network, numbers("2.001 2.001 7")) is none  // a is overfull
+  expect accept(network, numbers("2 2 8")) is none          // far is above its demand
+  expect accept(network, numbers("2 2 6.999")) is none      // far is short, and b isn't full
+  expect accept(network, numbers("1 3 7")) is none          // a is full, but unfairly shared
+  expect accept(network, numbers("2 2")) is none
+}
+
+test "links that fill together are all named, once each" {
+  text = "link a 2\nlink b 3\nlink c 2\nflow f demand 9\npath 1/2 c b a\npath 1/2 a c"
+  expect allocate(parse(text)).bottlenecks == [[0, 2]]
+}
+
+test "a full link isn't the bottleneck of a flow that froze before it filled" {
+  allocation = allocate(parse(two_links.replace("link b 10", "link b 8")))
+  expect allocation.loads == numbers("4 8")
+  expect allocation.bottlenecks == [[0], [0], [1]]
+}
+
+test "a flow that is satisfied just as its link fills has no bottleneck" {
+  expect allocate(parse("link a 2\nflow f demand 2\npath 1 a")).bottlenecks == [[]]
+}
+
+test "overloaded guarantees give no rates" {
+  expect allocate(parse("link a 2\nflow f minimum 3 demand 3\npath 1 a")) fails Overloaded { .. }
+}
