@@ -1,0 +1,84 @@
+// What a fair allocation means to the people who rely on it. These are stated without levels or
+// named bottlenecks where they can be, so that a slip in `is_fair` would show up here.
+import ./allocation { Allocation, is_fair, is_full }
+import ./fraction { Fraction }
+import ./loads { load }
+import ./network { Crossing, Network }
+import ./ratio
+
+pub proof fn no_guarantee_is_cut(network: Network, fair: Allocation, flow: Size) {
+  require is_fair(network, fair), flow < network.flows.size
+  claim network.flows[flow].minimum.value().at_most(fair.rates[flow].value())
+
+  terms = network.flows[flow]
+  prove terms.minimum.value().at_most(terms.rate_at_level(fair.levels[flow]))
+}
+
+pub proof fn a_short_flow_crosses_a_full_link(network: Network, fair: Allocation, flow: Size) {
+  require is_fair(network, fair), flow < network.flows.size
+  require fair.rates[flow].value().below(network.flows[flow].demand.value())
+  claim any link in network.links {
+    is_full(link, fair.rates) and link.crossings.any(crossing => crossing.flow == flow)
+  }
+
+  prove fair.bottlenecks[flow].size > 0
+  prove is_full(network.links[fair.bottlenecks[flow][0]], fair.rates)
+}
+
+// Max-min fairness: any other rates that fit the links, and give a short flow more, take it from a
+// flow that was no better off.
+pub proof fn more_costs_a_flow_no_better_off(
+  network: Network,
+  fair: Allocation,
+  other_rates: [Fraction],
+  flow: Size,
+) {
+  require is_fair(network, fair), flow < network.flows.size, other_rates.size == network.flows.size
+  require every link in network.links {
+    load(link.crossings, other_rates).at_most(link.capacity.value())
+  }
+
+  require fair.rates[flow].value().below(network.flows[flow].demand.value())
+  require fair.rates[flow].value().below(other_rates[flow].value())
+  claim any loser in 0..network.flows.size {
+    other_rates[loser].value().below(fair.rates[loser].value())
+      and fair.levels[loser].value().at_most(fair.levels[flow].value())
+  }
+
+  prove fair.bottlenecks[flow].size > 0
+
+  link = network.links[fair.bottlenecks[flow][0]]
+  prove is_full(link, fair.rates) and allocation.leads(flow, link, fair.levels)
+  prove not load(link.crossings, fair.rates).below(load(link.crossings, other_rates))
+  load_rises_with_rates(link.crossings, fair.rates, other_rates, flow)
+}
+
+proof fn load_rises_with_rates(
+  crossings: [Crossing],
+  low: [Fraction],
+  high: [Fraction],
+  flow: Size,
+) {
+  require flow < low.size, high.size == low.size, low[flow].value().below(high[flow].value())
+  require every crossing in crossings { crossing.flow < low.size }
+  claim if every crossing in crossings {
+    low[crossing.flow].value().at_most(high[crossing.flow].value())
+  } {
+    load(crossings, low).at_most(load(crossings, high))
+      and if crossings.any(crossing => crossing.flow == flow) {
+        load(crossings, low).below(load(crossings, high))
+      }
+  }
+
+  if crossings.last() is some(last) {
+    rest = crossings[..crossings.size - 1]
+    load_rises_with_rates(rest, low, high, flow)
+    ratio.scaling_keeps_order(last.part.value(), low[last.flow].value(), high[last.flow].value())
+    ratio.adding_keeps_order(
+      load(rest, low),
+      load(rest, high),
+      last.part.value().times(low[last.flow].value()),
+      last.part.value().times(high[last.flow].value()),
+    )
+  }
+}
