@@ -1,3 +1,4 @@
+import ./model { Plan, Sketch }
 import ./parser { parse }
 
 const two_links = """
@@ -54,3 +55,21 @@ test "a flow that is satisfied just as its link fills has no bottleneck" {
 test "overloaded guarantees give no rates" {
   expect allocate(parse("link a 2\nflow f minimum 3 demand 3\npath 1 a")) fails Overloaded { .. }
 }
+
+fn expect_as_in_model(plan: Plan) {
+  network = parse(plan.file())
+  allocation = allocate(network) catch overloaded {
+    expect overloaded.links.map(overload => Int(overload.link)) == plan.overloaded_links()
+    expect not overloaded.links.is_empty()
+    return
+  }
+
+  expect plan.overloaded_links().is_empty()
+  expected = plan.solve()
+  expect allocation.rates.map(rate => "{rate}") == expected.rates.map(rate => "{rate}")
+  expect allocation.bottlenecks.map(links => links.map(link => Int(link))) == expected.bottlenecks
+}
+
+test "small networks match the model" (sketch: Sketch) { expect_as_in_model(sketch.plan()) }
+
+test "busy networks match the model" { expect_as_in_model(model.random_plan(u64(each(0..200)))) }

@@ -1,0 +1,160 @@
+// A slow and literal reading of the spec, with its own arithmetic, and small networks to try it on.
+import big { Integer }
+import random
+
+pub data Number { top: Integer, bottom: Integer }
+
+Number is Shown {
+  fn text(self) -> Text {
+    if @bottom.to_int() == 1 { "{@top}" } else { "{@top}/{@bottom}" }
+  }
+}
+
+fn reduced(top: Integer, bottom: Integer) -> Number {
+  common = top.magnitude.gcd(bottom.magnitude).to_integer()
+  Number { top: divided(top, common), bottom: divided(bottom, common) }
+}
+
+fn divided(a: Integer, b: Integer) -> Integer {
+  (a.div_rem_floor(b) else panic("no denominator is zero")).quotient
+}
+
+pub fn number(top: Int, bottom: Int = 1) -> Number {
+  reduced(Integer.from_int(top), Integer.from_int(bottom))
+}
+
+pub fn Number.plus(self, other: Number) -> Number {
+  reduced(@top.mul(other.bottom).add(other.top.mul(@bottom)), @bottom.mul(other.bottom))
+}
+
+pub fn Number.minus(self, other: Number) -> Number { @plus(other.times(number(-1))) }
+
+pub fn Number.times(self, other: Number) -> Number {
+  reduced(@top.mul(other.top), @bottom.mul(other.bottom))
+}
+
+fn Number.over(self, positive: Number) -> Number {
+  reduced(@top.mul(positive.bottom), @bottom.mul(positive.top))
+}
+
+pub fn Number.is_below(self, other: Number) -> Bool { @minus(other).top.sign() < 0 }
+
+// Few links and few values, so that ties are common.
+pub const link_count = 4
+pub type LinkIndex = Int where 0 <= it < link_count
+pub type Amount = Int where 0 <= it <= 12
+type Few = Int where 0 <= it <= 3
+
+// A flow sends `thirds` of its traffic over the `first` path, and the rest over the `second`.
+data FlowSketch { weight: Few, minimum: Few, extra: Amount, thirds: Few, first: Hops, second: Hops }
+type Hops = List<LinkIndex> where 1 <= it.size <= 3
+type FlowSketches = List<FlowSketch> where it.size <= 8
+pub data Sketch { capacities: [Amount; link_count], flows: FlowSketches }
+
+data Path { fraction: Number, links: List<Int> }
+data Flow { weight: Number, minimum: Number, demand: Number, paths: List<Path> }
+pub data Plan { capacities: List<Number>, flows: List<Flow> }
+
+pub fn Sketch.plan(self) -> Plan {
+  flows = @flows.map(flow => Flow {
+    weight: number(flow.weight + 1, 2),
+    minimum: number(flow.minimum, 4),
+    demand: number(flow.minimum + 4 * flow.extra, 4),
+    paths: [
+      Path { fraction: number(flow.thirds, 3), links: flow.first.map(link => Int(link)) },
+      Path { fraction: number(3 - flow.thirds, 3), links: flow.second.map(link => Int(link)) },
+    ],
+  })
+
+  Plan { capacities: @capacities.map(capacity => number(capacity)), flows }
+}
+
+pub fn Plan.file(self) -> Text {
+  var text = ""
+  for at, capacity in @capacities { text.add("link l{at} {capacity}\n") }
+  for at, flow in @flows {
+    text.add("flow f{at} weight {flow.weight} minimum {flow.minimum} demand {flow.demand}\n")
+    for path in flow.paths {
+      text.add("path {path.fraction} {path.links.map(link => "l{link}").join(" ")}\n")
+    }
+  }
+
+  text
+}
+
+fn Flow.part_on(self, link: Int) -> Number {
+  var part = number(0)
+  for path in @paths {
+    part = part.plus(path.fraction.times(number(path.links.count(l => l == link))))
+  }
+
+  part
+}
+
+pub fn Plan.load(self, link: Int, rates: [Number]) -> Number {
+  var total = number(0)
+  for at, flow in @flows { total = total.plus(flow.part_on(link).times(rates[at])) }
+  total
+}
+
+fn Plan.links(self) -> List<Int> { List.filled_by(@capacities.size, link => link) }
+
+pub fn Plan.overloaded_links(self) -> List<Int> {
+  minimums = @flows.map(flow => flow.minimum)
+  @links().filter(link => @capacities[link].is_below(@load(link, minimums)))
+}
+
+pub data Answer { rates: List<Number>, bottlenecks: List<List<Int>> }
+
+// Raises all the rates together, freezing each flow when it is satisfied or meets a full link.
+pub fn Plan.solve(self) -> Answer {
+  var rates = @flows.map(flow => flow.minimum)
+  var speeds = @flows.map(flow => flow.weight)  // 0 once the flow is frozen
+  var bottlenecks = List.filled(@flows.size, List<Int>())
+  loop {
+    full = @links().filter(link => @load(link, rates) == @capacities[link])
+    var steps = List<Number>()
+    for at, flow in @flows {
+      if speeds[at] == number(0) { continue }
+      if rates[at] != flow.demand {
+        bottlenecks[at] = full.filter(link => flow.part_on(link) != number(0))
+      }
+
+      if rates[at] == flow.demand or not bottlenecks[at].is_empty() {
+        speeds[at] = number(0)
+      } else {
+        steps.push(flow.demand.minus(rates[at]).over(speeds[at]))
+      }
+    }
+
+    for link, capacity in @capacities {
+      speed = @load(link, speeds)
+      if speed != number(0) { steps.push(capacity.minus(@load(link, rates)).over(speed)) }
+    }
+
+    steps.sort_with((a, b) => a.is_below(b))
+    step = steps.first() else return Answer { rates, bottlenecks }
+    for at, speed in speeds { rates[at] = rates[at].plus(speed.times(step)) }
+  }
+}
+
+// A larger and busier network than a Sketch, in which one bottleneck leads to the next.
+pub fn random_plan(seed: u64) -> Plan {
+  var rng = random.new(seed)
+  links = 2 + rng.below(9)
+  var plan = Plan { capacities: [], flows: [] }
+  for _ in 0..links { plan.capacities.push(number(20 + rng.below(60), 2)) }
+  for _ in 0..=rng.below(20) {
+    var paths = List<Path>()
+    tenths = rng.below(11)
+    for fraction in [number(tenths, 10), number(10 - tenths, 10)] {
+      paths.push(Path { fraction, links: List.filled_by(1 + rng.below(3), _ => rng.below(links)) })
+    }
+
+    minimum = number(rng.below(4), 3)
+    demand = minimum.plus(number(rng.below(30)))
+    plan.flows.push(Flow { weight: number(1 + rng.below(7), 2), minimum, demand, paths })
+  }
+
+  plan
+}
