@@ -100,7 +100,7 @@ fn add_path(edit links: Map<Text, Link>, flow: Size, line: Line) -> Fraction {
   fraction = line.quantity(line.words[0])
   for name in line.words[1..] {
     edit link = links.get(name) else fail line.invalid("there is no link named {name}")
-    if Positive.of(fraction) is some(part) { link.crossings.push(Crossing { flow, part }) }
+    if Positive.of(copy fraction) is some(part) { link.crossings.push(Crossing { flow, part }) }
   }
 
   fraction
