@@ -54,7 +54,7 @@ fn level_that_satisfies(flow: Flow) -> Fraction {
 }
 
 fn Filling.new(network: Network) -> Filling {
-  minimums = network.flows.map(flow => flow.minimum)
+  minimums = network.minimums()
   var filling = Filling {
     rooms: [],
     hops: List.filled(network.flows.size, List<Hop>()),

@@ -47,7 +47,7 @@ pub spec fn lists_overloads(network: Network, overloads: [Overload]) -> Bool {
 pub fn find_overloads(network: Network) -> List<Overload> {
   claim lists_overloads(network, result)
 
-  minimums = network.flows.map(flow => flow.minimum)
+  minimums = network.minimums()
   var overloads = List<Overload>()
   for at, link in network.links {
     guaranteed = carried(link, minimums)

@@ -23,6 +23,14 @@ pub fn number(top: Int, bottom: Int = 1) -> Number {
   reduced(Integer.from_int(top), Integer.from_int(bottom))
 }
 
+// Reads an exact number as the program prints it.
+pub fn read_number(text: Str) -> Number {
+  (top, bottom) = text.cut('/')
+  reduced(read_integer(top), read_integer(bottom else "1"))
+}
+
+fn read_integer(text: Str) -> Integer { Integer.parse_decimal(text) else panic("not a number") }
+
 pub fn Number.plus(self, other: Number) -> Number {
   reduced(@top.mul(other.bottom).add(other.top.mul(@bottom)), @bottom.mul(other.bottom))
 }
@@ -80,6 +88,16 @@ pub fn Plan.file(self) -> Text {
   }
 
   text
+}
+
+pub fn Plan.with_capacity(self, link: Int, capacity: Number) -> Plan {
+  var capacities = copy @capacities
+  capacities[link] = capacity
+  Plan { capacities, flows: @flows }
+}
+
+pub fn Plan.flows_on(self, link: Int) -> List<Int> {
+  List.filled_by(@flows.size, flow => flow).filter(flow => @flows[flow].part_on(link) != number(0))
 }
 
 fn Flow.part_on(self, link: Int) -> Number {

@@ -25,3 +25,15 @@ pub fn Flow.rate_at(self, level: Fraction) -> Fraction {
 
   @minimum.plus(@weight.times(level))
 }
+
+pub fn Network.with_capacity(self, link: Size, capacity: Fraction) -> Network {
+  require link < @links.size
+  claim result.flows == @flows
+  claim result.links == @links.with_item_at(link, Link { ..@links[link], capacity })
+
+  var links = copy @links
+  links[link].capacity = capacity
+  Network { links, flows: @flows }
+}
+
+pub fn Network.minimums(self) -> List<Fraction> { @flows.map(flow => flow.minimum) }

@@ -1,0 +1,76 @@
+import ./model { LinkIndex, Plan, Sketch, number }
+import ./parser { parse }
+
+fn describe(handover: Handover) -> Text {
+  "{handover.flow} at {handover.capacity} to {handover.next_bottlenecks}"
+}
+
+const three_flows = """
+  link shared 1
+  link left 5
+  link right 2
+  link idle 1
+  flow to_left demand 99
+    path 1 shared left
+  flow to_right demand 99
+    path 1/2 shared right
+    path 1/2 shared
+  flow small minimum 1/2 demand 1
+    path 1 shared
+  """
+
+test "each flow is handed over in turn, and the last one gives the takeover" {
+  found = handovers(parse(three_flows), 0)
+  expect found.map(describe) == ["2 at 2 to []", "1 at 9 to [2]", "0 at 10 to [1]"]
+  expect last_of(found) == Takeover { capacity: Fraction.whole(10), links: [1] }
+}
+
+test "links that take over at the same capacity are all named" {
+  found = handovers(parse(three_flows.replace("left 5", "left 4")), 0)
+  expect last_of(found) == Takeover { capacity: Fraction.whole(9), links: [1, 2] }
+}
+
+test "no link takes over if the last flow is satisfied first" {
+  found = handovers(parse(three_flows.replace("left 5", "left 100")), 0)
+  expect last_of(found) == Takeover { capacity: Fraction.whole(104), links: [] }
+}
+
+test "a link that nothing crosses has no takeover" {
+  expect last_of(handovers(parse(three_flows), 3)) is none
+}
+
+// Has the model solve the network at each handover's capacity, and a hair to either side of it.
+fn expect_as_in_model(plan: Plan, link: Int) {
+  ample = plan.with_capacity(link, number(1_000_000))
+  network = parse(plan.file())
+  if not ample.overloaded_links().is_empty() {
+    expect handovers(network, Size(link)) fails allocation.Overloaded { .. }
+    return
+  }
+
+  found = handovers(network, Size(link))
+  unlimited = ample.solve()
+  hair = number(1, 1_000_000_000_000_000)
+  expect found.map(handover => Int(handover.flow)).sorted() == plan.flows_on(link)
+  for Handover { flow, capacity, next_bottlenecks } in found {
+    point = model.read_number("{capacity}")
+    expect plan.with_capacity(link, point).solve().rates[flow] == unlimited.rates[flow]
+
+    above = plan.with_capacity(link, point.plus(hair)).solve()
+    expect above.bottlenecks[flow] == next_bottlenecks.map(next => Int(next))
+
+    below = plan.with_capacity(link, point.minus(hair))
+    if below.overloaded_links().is_empty() { expect below.solve().bottlenecks[flow] == [link] }
+  }
+
+  takeover = last_of(found) else return
+  point = model.read_number("{takeover.capacity}")
+  expect point == plan.load(link, unlimited.rates)
+  expect plan.with_capacity(link, point).solve().rates == unlimited.rates
+}
+
+test "small networks match the model" (sketch: Sketch, link: LinkIndex) {
+  expect_as_in_model(sketch.plan(), link)
+}
+
+test "busy networks match the model" { expect_as_in_model(model.random_plan(u64(each(0..30))), 0) }
