@@ -1,0 +1,48 @@
+import ./parser { parse }
+
+// More room on `first` lets `long` take more of `second`, at the cost of `local`.
+const chain = """
+  link first 1
+  link second 6
+  flow long minimum 1/2 demand 9
+    path 1 first second
+  flow local demand 9
+    path 1 second
+  """
+
+fn whole(n: u64) -> Fraction { Fraction.whole(n) }
+
+test "an upgrade can cost a flow that doesn't cross the link" {
+  found = study(parse(chain), 0, whole(2))
+  expect found.before is :fair(before) and before.rates == [whole(1), whole(5)]
+  expect found.after.rates == [whole(2), whole(4)]
+  expect found.takeover is some(last) and "{last.capacity}" == "13/4" and last.links == [1]
+}
+
+test "handovers are listed only above the lower of the two capacities" {
+  ample = parse(chain.replace("first 1", "first 4"))
+  expect study(parse(chain), 0, whole(2)).handovers.size == 1
+  expect study(ample, 0, whole(5)).handovers.size == 0
+  expect study(ample, 0, whole(1)).handovers.size == 1
+}
+
+test "an upgrade can cure an overload" {
+  found = study(parse(chain.replace("first 1", "first 0")), 0, whole(2))
+  expect found.before is :overloaded([Overload { link: 0, .. }])
+  expect found.after.rates == [whole(2), whole(4)]
+}
+
+test "a proposal that leaves a link overloaded fails" {
+  expect study(parse(chain), 0, whole(0)) fails allocation.Overloaded { .. }
+  expect study(
+    parse(chain.replace("second 6", "second 0")),
+    0,
+    whole(2),
+  ) fails allocation.Overloaded { .. }
+}
+
+test "a flow gains, loses or is unchanged" {
+  expect effect(whole(2), whole(5)) == :gains(whole(3))
+  expect effect(whole(5), whole(2)) == :loses(whole(3))
+  expect effect(whole(2), whole(2)) == :unchanged
+}
