@@ -1,16 +1,21 @@
 import cli
 import io
 import system
-import ./allocation
+import ./allocation { Overloaded }
+import ./fraction { Fraction }
 import ./network { Network }
 import ./parser
 import ./report
+import ./upgrade
 
 // Computes exact weighted fair rates for traffic that shares links. A FILE of - is standard input.
+// A CAPACITY is written as 10, 2.5 or 10/3.
 data Options { command: Command }
 
 type Command =
   | rates(file: cli.FileOrDash)  // print each flow's rate and bottleneck
+  // show what a new capacity changes
+  | upgrade(file: cli.FileOrDash, link: Text, capacity: Fraction)
 
 Options is cli.Cli { command as "COMMAND" }
 
@@ -24,6 +29,10 @@ fn failure(exit_code: u8, take message: Text) -> Failure {
   Failure { exit_code, messages: [message] }
 }
 
+fn overload_failure(network: Network, found: Overloaded) -> Failure {
+  Failure { exit_code: overloaded, messages: report.overloads(network, found.links) }
+}
+
 fn read_network(file: cli.FileOrDash) -> Network {
   bytes = io.reader_or_stdin(file.path()).read_all() catch e { fail failure(bad_input, "{e}") }
   text = bytes.utf8() else fail failure(bad_input, "the network isn't UTF-8 text")
@@ -31,16 +40,24 @@ fn read_network(file: cli.FileOrDash) -> Network {
 }
 
 fn rates_report(network: Network) -> Text {
-  fair = allocation.allocate(network) catch e {
-    fail Failure { exit_code: overloaded, messages: report.overloads(network, e.links) }
+  fair = allocation.allocate(network) catch e { fail overload_failure(network, e) }
+  report.rates(network, fair)
+}
+
+fn upgrade_report(network: Network, link_name: Str, capacity: Fraction) -> Text {
+  link = network.links.find_where(each_link => each_link.name == link_name)
+    else fail failure(bad_input, "there is no link named {link_name}")
+  study = upgrade.study(network, link, capacity) catch e {
+    fail overload_failure(network.with_capacity(link, capacity), e)
   }
 
-  report.rates(network, fair)
+  report.proposal(network, study)
 }
 
 fn run(command: Command) {
   output = match command {
     :rates(file) => rates_report(read_network(file))
+    :upgrade(file, link, capacity) => upgrade_report(read_network(file), link, capacity)
   }
 
   io.with_stdout(print => print(output)) catch e {

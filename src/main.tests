@@ -77,12 +77,104 @@ test "every overloaded link is named, and no rates are printed" with scenarios {
   })
 }
 
+test "an upgrade shows who gains, who loses and which link takes over" with scenarios {
+  expected = """
+    Capacity of west: 10 -> 15
+
+    Flows: 2 gaining, 2 losing, 1 unchanged
+
+    flow    effect     by  before  after  bottleneck    exact rate
+    video   gains   0.400   8.800  9.200  west -> core  44/5 -> 46/5
+    backup  gains   2.350   3.400  5.750  west -> east  17/5 -> 23/4
+    cloud   loses   2.350   9.100  6.750  east          91/10 -> 27/4
+    web     loses   0.300   3.900  3.600  core          39/10 -> 18/5
+
+    The capacity at which west stops holding each flow back:
+
+    flow    capacity  next bottleneck  exact capacity
+    video     10.500  core             21/2
+    backup    12.650  east             253/20
+
+    Beyond a capacity of 12.650 (exactly 253/20), link east takes over.
+    More than that on west changes no rate.
+    """
+
+  with_tool(() => {
+    expect run_command("upgrade backbone.net west 15") == printed(expected)
+  })
+}
+
+test "an upgrade that changes nothing says why" with scenarios {
+  input = "link a 2\nlink b 2\nlink c 2\nlink idle 1\nflow f demand 9\npath 1 a b c"
+  tied = """
+    Capacity of a: 2 -> 5/2
+
+    Flows: 0 gaining, 0 losing, 1 unchanged
+
+    Beyond a capacity of 2, links b, c take over.
+    More than that on a changes no rate, and it has that much already.
+    """
+  idle = """
+    Capacity of idle: 1 -> 10/3
+
+    Flows: 0 gaining, 0 losing, 1 unchanged
+
+    No flow crosses idle, so its capacity changes no rate.
+    """
+
+  with_tool(() => {
+    expect run_command("upgrade - a 2.5", input: input) == printed(tied)
+    expect run_command("upgrade - idle 10/3", input: input) == printed(idle)
+  })
+}
+
+test "an upgrade that cures an overload names it, and gives the new rates" with scenarios {
+  expected = """
+    Capacity of a: 1 -> 3
+
+    Today, guarantees overload a: they need 2, and it has 1.
+    With the upgrade they fit, and the rates are:
+
+    flow   rate  demand  bottleneck  exact rate
+    f     3.000   4.000  a           3
+
+    The capacity at which a stops holding each flow back:
+
+    flow  capacity  next bottleneck  exact capacity
+    f        4.000  (demand met)     4
+
+    Beyond a capacity of 4, the last flows that a held back are satisfied.
+    More than that on a changes no rate.
+    """
+
+  input = "link a 1\nflow f minimum 2 demand 4\npath 1 a"
+  with_tool(() => {
+    expect run_command("upgrade - a 3", input: input) == printed(expected)
+  })
+}
+
+test "an upgrade that leaves overloads names them at their new capacities" with scenarios {
+  stderr = """
+    fairshare: guarantees overload a: they need 4, and it has 7/2
+    fairshare: guarantees overload c: they need 4/3, and it has 1/2
+
+    """
+
+  with_tool(() => {
+    expect run_command("upgrade - a 3.5", input: overloaded_network)
+      == CommandResult { exit_code: 1, stderr }
+  })
+}
+
 test "input that can't be used exits with 2" with scenarios {
   with_tool(() => {
     expect run_command("rates x") == refused("\"x\": no such file or folder")
     expect run_command("rates -", input: [0xff]) == refused("the network isn't UTF-8 text")
     expect run_command("rates -", input: "\nlink a")
       == refused("line 2: expected link NAME CAPACITY")
+    expect run_command("upgrade backbone.net north 1") == refused("there is no link named north")
+    expect run_command("upgrade backbone.net west -1")
+      == refused("CAPACITY isn't valid (see --help)")
     expect run_command(each("", "rates", "fill backbone.net")).exit_code == 2
   })
 }
@@ -95,7 +187,7 @@ test "a damaged file is answered or refused, and never crashes the tool" (
   index = Int(position) % input.size
   if new_byte is some(byte) { input[index] = byte } else { input.truncate(index) }
   with_tool(() => {
-    outcome = run_command("rates -", input: input)
+    outcome = run_command(each("rates -", "upgrade - west 15"), input: input)
     expect outcome.exit_code <= 2
     expect outcome.stdout.is_empty() == (outcome.exit_code != 0)
     expect outcome.stderr.is_empty() == (outcome.exit_code == 0)

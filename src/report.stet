@@ -2,10 +2,16 @@
 // where it doesn't widen the others.
 import unicode
 import ./allocation { Allocation }
+import ./fraction { Fraction }
 import ./loads { Overload }
 import ./network { Network }
+import ./upgrade { Study }
 
 pub fn rates(network: Network, fair: Allocation) -> Text {
+  rate_table(network, fair) + "\n" + load_table(network, fair)
+}
+
+fn rate_table(network: Network, fair: Allocation) -> Text {
   var flows: List<List<Text>> = [["flow", "rate", "demand", "bottleneck", "exact rate"]]
   for at, flow in network.flows {
     rate = fair.rates[at]
@@ -13,6 +19,10 @@ pub fn rates(network: Network, fair: Allocation) -> Text {
     flows.push([flow.name, rate.decimal(), flow.demand.decimal(), limit, "{rate}"])
   }
 
+  unicode.format_table(flows, [:left, :right, :right])
+}
+
+fn load_table(network: Network, fair: Allocation) -> Text {
   var links: List<List<Text>> = [["link", "load", "capacity", "full", "exact load"]]
   for at, link in network.links {
     load = fair.loads[at]
@@ -20,7 +30,7 @@ pub fn rates(network: Network, fair: Allocation) -> Text {
     links.push([link.name, load.decimal(), link.capacity.decimal(), full, "{load}"])
   }
 
-  [flows, links].map(rows => unicode.format_table(rows, [:left, :right, :right])).join("\n")
+  unicode.format_table(links, [:left, :right, :right])
 }
 
 // Returns a line for each link.
@@ -31,7 +41,94 @@ pub fn overloads(network: Network, found: [Overload]) -> List<Text> {
   })
 }
 
+pub fn proposal(network: Network, study: Study) -> Text {
+  link = network.links[study.link]
+  var sections: List<Text> = ["Capacity of {link.name}: {link.capacity} -> {study.capacity}\n"]
+  match study.before {
+    :fair(before) => sections.push(changes(network, before, study.after))
+    :overloaded(found) => {
+      today = overloads(network, found).map(line => "Today, {line}.\n").join("")
+      sections.push(today + "With the upgrade they fit, and the rates are:\n")
+      sections.push(rate_table(network, study.after))
+    }
+  }
+
+  if not study.handovers.is_empty() { sections.push(handover_table(network, study)) }
+  sections.push(conclusion(network, study))
+  sections.join("\n")
+}
+
+// Lists the flows that gain, and then those that lose.
+fn changes(network: Network, before: Allocation, after: Allocation) -> Text {
+  var gains = List<List<Text>>(), losses = List<List<Text>>()
+  for at, flow in network.flows {
+    match upgrade.effect(before.rates[at], after.rates[at]) {
+      :gains(amount) => gains.push(
+        [flow.name, "gains", amount.decimal()] + change_cells(network, at, before, after)
+      )
+      :loses(amount) => losses.push(
+        [flow.name, "loses", amount.decimal()] + change_cells(network, at, before, after)
+      )
+      :unchanged => {}
+    }
+  }
+
+  unchanged = network.flows.size - gains.size - losses.size
+  summary = "Flows: {gains.size} gaining, {losses.size} losing, {unchanged} unchanged\n"
+  if unchanged == network.flows.size { return summary }
+
+  heading: List<Text> = ["flow", "effect", "by", "before", "after", "bottleneck", "exact rate"]
+  rows = [heading] + gains + losses
+  summary + "\n" + unicode.format_table(rows, [:left, :left, :right, :right, :right])
+}
+
+fn change_cells(network: Network, flow: Int, before: Allocation, after: Allocation) -> List<Text> {
+  was = bottleneck(network, before.bottlenecks[flow])
+  now = bottleneck(network, after.bottlenecks[flow])
+  [
+    before.rates[flow].decimal(),
+    after.rates[flow].decimal(),
+    if was == now { now } else { "{was} -> {now}" },
+    "{before.rates[flow]} -> {after.rates[flow]}",
+  ]
+}
+
+fn handover_table(network: Network, study: Study) -> Text {
+  var rows: List<List<Text>> = [["flow", "capacity", "next bottleneck", "exact capacity"]]
+  for handover in study.handovers {
+    next = bottleneck(network, handover.next_bottlenecks)
+    capacity = handover.capacity
+    rows.push([network.flows[handover.flow].name, capacity.decimal(), next, "{capacity}"])
+  }
+
+  "The capacity at which {network.links[study.link].name} stops holding each flow back:\n\n"
+    + unicode.format_table(rows, [:left, :right])
+}
+
+fn conclusion(network: Network, study: Study) -> Text {
+  name = network.links[study.link].name
+  takeover = study.takeover else return "No flow crosses {name}, so its capacity changes no rate.\n"
+  outcome = match takeover.links.size {
+    0 => "the last flows that {name} held back are satisfied"
+    1 => "link {names(network, takeover.links)} takes over"
+    else => "links {names(network, takeover.links)} take over"
+  }
+
+  has_enough = not network.links[study.link].capacity.is_below(takeover.capacity)
+  remark = if has_enough { ", and it has that much already" } else { "" }
+  "Beyond a capacity of {in_both_forms(takeover.capacity)}, {outcome}.\n"
+    + "More than that on {name} changes no rate{remark}.\n"
+}
+
+fn in_both_forms(number: Fraction) -> Text {
+  exact = "{number}"
+  if exact.has('/') { "{number.decimal()} (exactly {exact})" } else { exact }
+}
+
 fn bottleneck(network: Network, links: [Size]) -> Text {
-  if links.is_empty() { return "(demand met)" }
+  if links.is_empty() { "(demand met)" } else { names(network, links) }
+}
+
+fn names(network: Network, links: [Size]) -> Text {
   links.map(link => network.links[link].name).join(", ")
 }
