@@ -17,6 +17,25 @@
 3. A flow left short of its demand crosses a link that is exactly full, and that link is named.
 4. Shares are fair: on a flow's bottleneck, no other flow gets more above its minimum, per unit of
    weight.
-5. If the guarantees alone overload links, all of those links are named and no rates are given.
+5. If the guarantees alone overload links, all of them are named, and that network gets no rates.
 6. Rates are exact. A rounded number is marked, and is never used in a calculation.
-7. Capacity beyond an upgrade's takeover point changes no rate, and below it the link is full.
+7. Capacity beyond an upgrade's takeover point changes no rate, and any less holds a flow back.
+
+## Other rules
+- A link is one pool of capacity. For two directions, declare two links.
+- A path that lists a link twice loads it twice.
+- A path with a fraction of 0 carries nothing, so its links can't hold the flow back.
+- A link may have a capacity of 0, and may be declared after the paths that use it.
+- A weight of 0 is refused, since such a flow would stay short without meeting a full link.
+- Names are case-sensitive and can't contain control characters. No two links share a name, nor do
+  two flows.
+- Only one mistake in a file is reported, with its line.
+- If several links fill at the moment that a flow freezes, all are named, in the file's order. A
+  link that fills later isn't that flow's bottleneck, and a flow that meets its demand has none.
+- Decimals have three places, and a half rounds up.
+- An upgrade changes one link. It may also lower the capacity, or leave it as it is.
+- An upgrade lists the flows that gain, then those that lose, and only counts the rest.
+- The takeover point is given even if it's below today's capacity. The list of capacities for each
+  flow has only those above the lower of today's capacity and the proposed one.
+- If the guarantees overload a link today and the upgrade cures that, the report names the overload,
+  gives the new rates in place of gains and losses, and exits with 0.
