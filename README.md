@@ -80,7 +80,8 @@ A decimal that had to be rounded begins with `~`. Give `-` as the file to read s
 These are about the network as it was read, and the numbers before they are printed.
 
 **Proved:**
-- Adding, subtracting, multiplying, dividing and comparing fractions gives exact answers.
+- Adding, subtracting, multiplying, dividing and comparing fractions gives exact answers. The common
+  divisors that they cancel come from a library, and are checked on every call.
 - A network is refused as overloaded exactly when the guarantees alone exceed a link's capacity,
   and the links that are listed are exactly those.
 

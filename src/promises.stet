@@ -21,7 +21,6 @@ pub proof fn a_short_flow_crosses_a_full_link(network: Network, fair: Allocation
     is_full(link, fair.rates) and link.crossings.any(crossing => crossing.flow == flow)
   }
 
-  prove fair.bottlenecks[flow].size > 0
   prove is_full(network.links[fair.bottlenecks[flow][0]], fair.rates)
 }
 
@@ -45,10 +44,11 @@ pub proof fn more_costs_a_flow_no_better_off(
       and fair.levels[loser].value().at_most(fair.levels[flow].value())
   }
 
-  prove fair.bottlenecks[flow].size > 0
-
+  // The flow's bottleneck is full, so its load can't rise. It would if nobody on it got less.
   link = network.links[fair.bottlenecks[flow][0]]
   prove is_full(link, fair.rates) and allocation.leads(flow, link, fair.levels)
+
+  // The other rates fit this link too.
   prove not load(link.crossings, fair.rates).below(load(link.crossings, other_rates))
   load_rises_with_rates(link.crossings, fair.rates, other_rates, flow)
 }
