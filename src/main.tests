@@ -1,5 +1,7 @@
 // These tests run the real main on a simulated machine.
 import server/scenarios { CommandResult, run_command, start_command }
+import ./model { Amount, LinkIndex, Number, Plan, Sketch, number }
+import ./model_output
 
 const backbone: [u8] = embed "../examples/backbone.net"
 
@@ -163,6 +165,33 @@ test "an upgrade that leaves overloads names them at their new capacities" with 
   with_tool(() => {
     expect run_command("upgrade - a 3.5", input: overloaded_network)
       == CommandResult { exit_code: 1, stderr }
+  })
+}
+
+fn expect_as_in_model(plan: Plan, link: Int, capacity: Number) {
+  expect run_command("rates -", input: plan.file()) == model_output.rates(plan)
+  expect run_command("upgrade - l{link} {capacity}", input: plan.file())
+    == model_output.upgrade(plan, link, capacity)
+}
+
+test "all that is printed for a small network matches the model" (
+  sketch: Sketch,
+  link: LinkIndex,
+  capacity: Amount,
+) with scenarios {
+  with_tool(() => expect_as_in_model(sketch.plan(), link, number(capacity)))
+}
+
+// A proposal at a handover's capacity is a tie, which random capacities would seldom hit.
+test "all that is printed for a busy network matches the model" with scenarios {
+  plan = model.random_plan(u64(each(0..30)))
+  today = plan.capacities[0]
+  ties = model_output.handovers(plan, 0).map(handover => handover.capacity)
+  with_tool(() => {
+    for capacity in [today.times(number(1, 3)), today.times(number(3, 2))] + ties.last_items(2) {
+      expect_as_in_model(plan, 0, capacity)
+      expect_as_in_model(plan.with_capacity(0, capacity), 0, today)
+    }
   })
 }
 

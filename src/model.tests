@@ -47,6 +47,15 @@ fn Number.over(self, positive: Number) -> Number {
 
 pub fn Number.is_below(self, other: Number) -> Bool { @minus(other).top.sign() < 0 }
 
+// Three places, with a half rounded up, and a mark if anything was lost.
+pub fn Number.decimal(self) -> Text {
+  scaled = @times(number(1000))
+  raised = scaled.plus(number(1, 2))
+  thousandths = divided(raised.top, raised.bottom).to_int() else panic("a model's number is small")
+  mark = if scaled == number(thousandths) { "" } else { "~" }
+  "{mark}{thousandths / 1000}.{(thousandths % 1000).zero_pad(3)}"
+}
+
 // Few links and few values, so that ties are common.
 pub const link_count = 4
 pub type LinkIndex = Int where 0 <= it < link_count
@@ -59,8 +68,8 @@ type Hops = List<LinkIndex> where 1 <= it.size <= 3
 type FlowSketches = List<FlowSketch> where it.size <= 8
 pub data Sketch { capacities: [Amount; link_count], flows: FlowSketches }
 
-data Path { fraction: Number, links: List<Int> }
-data Flow { weight: Number, minimum: Number, demand: Number, paths: List<Path> }
+pub data Path { fraction: Number, links: List<Int> }
+pub data Flow { weight: Number, minimum: Number, demand: Number, paths: List<Path> }
 pub data Plan { capacities: List<Number>, flows: List<Flow> }
 
 pub fn Sketch.plan(self) -> Plan {
@@ -117,18 +126,25 @@ pub fn Plan.load(self, link: Int, rates: [Number]) -> Number {
 
 fn Plan.links(self) -> List<Int> { List.filled_by(@capacities.size, link => link) }
 
+pub fn Plan.guaranteed(self, link: Int) -> Number { @load(link, @flows.map(flow => flow.minimum)) }
+
 pub fn Plan.overloaded_links(self) -> List<Int> {
-  minimums = @flows.map(flow => flow.minimum)
-  @links().filter(link => @capacities[link].is_below(@load(link, minimums)))
+  @links().filter(link => @capacities[link].is_below(@guaranteed(link)))
 }
 
-pub data Answer { rates: List<Number>, bottlenecks: List<List<Int>> }
+pub data Answer {
+  rates: List<Number>,
+  bottlenecks: List<List<Int>>,
+  // for each flow, all the rates at the moment that it froze
+  rates_on_freezing: List<List<Number>>,
+}
 
 // Raises all the rates together, freezing each flow when it is satisfied or meets a full link.
 pub fn Plan.solve(self) -> Answer {
   var rates = @flows.map(flow => flow.minimum)
   var speeds = @flows.map(flow => flow.weight)  // 0 once the flow is frozen
   var bottlenecks = List.filled(@flows.size, List<Int>())
+  var rates_on_freezing = List.filled(@flows.size, List<Number>())
   loop {
     full = @links().filter(link => @load(link, rates) == @capacities[link])
     var steps = List<Number>()
@@ -140,6 +156,7 @@ pub fn Plan.solve(self) -> Answer {
 
       if rates[at] == flow.demand or not bottlenecks[at].is_empty() {
         speeds[at] = number(0)
+        rates_on_freezing[at] = rates
       } else {
         steps.push(flow.demand.minus(rates[at]).over(speeds[at]))
       }
@@ -151,7 +168,7 @@ pub fn Plan.solve(self) -> Answer {
     }
 
     steps.sort_with((a, b) => a.is_below(b))
-    step = steps.first() else return Answer { rates, bottlenecks }
+    step = steps.first() else return Answer { rates, bottlenecks, rates_on_freezing }
     for at, speed in speeds { rates[at] = rates[at].plus(speed.times(step)) }
   }
 }

@@ -1,0 +1,145 @@
+// All that the command should print for a Plan, worked out from the model and README.md alone.
+import unicode
+import server/scenarios { CommandResult }
+import ./model { Answer, Number, Plan, number }
+
+pub fn rates(plan: Plan) -> CommandResult {
+  if not plan.overloaded_links().is_empty() { return refusal(plan) }
+
+  answer = plan.solve()
+  var rows: List<List<Text>> = [["link", "load", "capacity", "full", "exact load"]]
+  for link, capacity in plan.capacities {
+    load = plan.load(link, answer.rates)
+    full = if load.is_below(capacity) { "no" } else { "yes" }
+    rows.push(["l{link}", load.decimal(), capacity.decimal(), full, "{load}"])
+  }
+
+  links = unicode.format_table(rows, [:left, :right, :right])
+  CommandResult { stdout: "{rate_table(plan, answer)}\n{links}" }
+}
+
+pub fn upgrade(plan: Plan, link: Int, capacity: Number) -> CommandResult {
+  upgraded = plan.with_capacity(link, capacity)
+  if not upgraded.overloaded_links().is_empty() { return refusal(upgraded) }
+
+  today = plan.capacities[link]
+  var stdout = "Capacity of l{link}: {today} -> {capacity}\n\n"
+  if plan.overloaded_links().is_empty() {
+    stdout.add(changes(plan.solve(), upgraded.solve()))
+  } else {
+    stdout.add("Today, {overload(plan, link)}.\nWith the upgrade they fit, and the rates are:\n\n")
+    stdout.add(rate_table(upgraded, upgraded.solve()))
+  }
+
+  all = handovers(plan, link)
+  lower = if capacity.is_below(today) { capacity } else { today }
+  stdout.add(handover_table(link, all.filter(handover => lower.is_below(handover.capacity))))
+  CommandResult { stdout: "{stdout}\n{conclusion(link, today, all)}" }
+}
+
+pub data Handover { flow: Int, capacity: Number, next: List<Int> }
+
+// What an ample link carries at the moment that each of its flows freezes. takeover.tests confirms
+// such capacities by solving the network to either side of them.
+pub fn handovers(plan: Plan, link: Int) -> List<Handover> {
+  ample = plan.with_capacity(link, number(1_000_000))
+  if not ample.overloaded_links().is_empty() { return [] }
+
+  answer = ample.solve()
+  var all = plan.flows_on(link).map(flow => Handover {
+    flow,
+    capacity: plan.load(link, answer.rates_on_freezing[flow]),
+    next: answer.bottlenecks[flow],
+  })
+
+  all.sort_with((a, b) => a.capacity.is_below(b.capacity))
+  all
+}
+
+fn refusal(plan: Plan) -> CommandResult {
+  lines = plan.overloaded_links().map(link => "fairshare: {overload(plan, link)}\n")
+  CommandResult { exit_code: 1, stderr: lines.join("") }
+}
+
+fn overload(plan: Plan, link: Int) -> Text {
+  has = plan.capacities[link]
+  "guarantees overload l{link}: they need {plan.guaranteed(link)}, and it has {has}"
+}
+
+fn rate_table(plan: Plan, answer: Answer) -> Text {
+  var rows: List<List<Text>> = [["flow", "rate", "demand", "bottleneck", "exact rate"]]
+  for flow, rate in answer.rates {
+    demand = plan.flows[flow].demand.decimal()
+    rows.push(["f{flow}", rate.decimal(), demand, named(answer.bottlenecks[flow]), "{rate}"])
+  }
+
+  unicode.format_table(rows, [:left, :right, :right])
+}
+
+fn changes(before: Answer, after: Answer) -> Text {
+  flows = List.filled_by(before.rates.size, flow => flow)
+  gaining = flows.filter(flow => before.rates[flow].is_below(after.rates[flow]))
+  losing = flows.filter(flow => after.rates[flow].is_below(before.rates[flow]))
+  unchanged = flows.count(flow => before.rates[flow] == after.rates[flow])
+  counts = "Flows: {gaining.size} gaining, {losing.size} losing, {unchanged} unchanged\n"
+  if gaining.is_empty() and losing.is_empty() { return counts }
+
+  var rows = List<List<Text>>()
+  rows.push(["flow", "effect", "by", "before", "after", "bottleneck", "exact rate"])
+  for flow in gaining + losing {
+    (was, now) = (before.rates[flow], after.rates[flow])
+    var limit = named(before.bottlenecks[flow])
+    if after.bottlenecks[flow] != before.bottlenecks[flow] {
+      limit.add(" -> {named(after.bottlenecks[flow])}")
+    }
+
+    effect = if gaining.has(flow) { "gains" } else { "loses" }
+    amount = if gaining.has(flow) { now.minus(was) } else { was.minus(now) }
+    rows.push([
+      "f{flow}",
+      effect,
+      amount.decimal(),
+      was.decimal(),
+      now.decimal(),
+      limit,
+      "{was} -> {now}",
+    ])
+  }
+
+  "{counts}\n{unicode.format_table(rows, [:left, :left, :right, :right, :right])}"
+}
+
+fn handover_table(link: Int, listed: [Handover]) -> Text {
+  if listed.is_empty() { return "" }
+
+  var rows: List<List<Text>> = [["flow", "capacity", "next bottleneck", "exact capacity"]]
+  for Handover { flow, capacity, next } in listed {
+    rows.push(["f{flow}", capacity.decimal(), named(next), "{capacity}"])
+  }
+
+  "\nThe capacity at which l{link} stops holding each flow back:\n\n"
+    + unicode.format_table(rows, [:left, :right])
+}
+
+fn conclusion(link: Int, today: Number, all: [Handover]) -> Text {
+  last = all.last() else return "No flow crosses l{link}, so its capacity changes no rate.\n"
+  point = last.capacity
+  var next = all.filter(handover => handover.capacity == point).flat_map(handover => handover.next)
+  next.sort()
+  next.dedup()
+
+  outcome = match next {
+    [] => "the last flows that l{link} held back are satisfied"
+    [one] => "link l{one} takes over"
+    else => "links {named(next)} take over"
+  }
+
+  is_whole = point.bottom.to_int() == 1
+  shown = if is_whole { "{point}" } else { "{point.decimal()} (exactly {point})" }
+  remark = if today.is_below(point) { "" } else { ", and it has that much already" }
+  "Beyond a capacity of {shown}, {outcome}.\nMore than that on l{link} changes no rate{remark}.\n"
+}
+
+fn named(links: [Int]) -> Text {
+  if links.is_empty() { "(demand met)" } else { links.map(link => "l{link}").join(", ") }
+}
