@@ -1,6 +1,7 @@
 #!/usr/bin/env python3
 """Runs the built program, $PROGRAM, on a carrier-sized network, where exact rates have hundreds of
 digits, and checks what it prints with Python's own fractions."""
+import math
 import os
 import random
 import re
@@ -10,8 +11,10 @@ from fractions import Fraction
 
 LINKS = 400
 FLOWS = 8000
+AMPLE = 1_000_000  # more than all the demands together
 
 Flow = namedtuple("Flow", "weight minimum demand paths")
+Answer = namedtuple("Answer", "rates levels bottlenecks")
 
 
 def random_flow(rng, link_names):
@@ -35,52 +38,127 @@ def rows(table):
     return [re.split(r"  +", line) for line in table.splitlines()[1:]]
 
 
-def checked_rates(capacities, flows):
-    """Returns each flow's rate and bottlenecks, after checking them against the rules."""
-    flow_table, link_table = run(capacities, flows, "rates", "-").split("\n\n")
-    rates = {row[0]: Fraction(row[4]) for row in rows(flow_table)}
-    named = {row[0]: row[3].split(", ") for row in rows(flow_table) if row[3] != "(demand met)"}
-    levels = {name: (rates[name] - flow.minimum) / flow.weight for name, flow in flows.items()}
+def decimal(number):
+    thousandths = math.floor(number * 1000 + Fraction(1, 2))
+    mark = "" if thousandths == number * 1000 else "~"
+    return f"{mark}{thousandths // 1000}.{thousandths % 1000:03}"
 
-    loads = Counter()
-    users = {link: set() for link in capacities}
+
+def listed(links):
+    return ", ".join(links) or "(demand met)"
+
+
+def parts_by_link(capacities, flows):
+    """Returns, for each link, the part of each flow's rate that crosses it."""
+    parts = {link: Counter() for link in capacities}
     for name, flow in flows.items():
-        assert flow.minimum <= rates[name] <= flow.demand, name
-        assert (rates[name] < flow.demand) == (name in named), name
         for part, links in flow.paths:
             for link in links:
-                loads[link] += part * rates[name]
-                users[link].add(name)
+                parts[link][name] += part
+    return parts
 
-    assert {row[0]: Fraction(row[4]) for row in rows(link_table)} == loads
-    assert all(loads[link] <= capacity for link, capacity in capacities.items())
-    highest = {link: max(levels[name] for name in users[link]) for link in capacities}
-    for name, links in named.items():
-        for link in links:
-            assert name in users[link] and loads[link] == capacities[link], (name, link)
-            assert levels[name] == highest[link], (name, link)
-    return rates, named
+
+def checked_rates(capacities, flows):
+    """Checks the printed rates against the rules, and every other cell against those rates."""
+    flow_table, link_table = run(capacities, flows, "rates", "-").split("\n\n")
+    rates = {row[0]: Fraction(row[4]) for row in rows(flow_table)}
+    levels = {name: (rates[name] - flow.minimum) / flow.weight for name, flow in flows.items()}
+
+    link_rows = []
+    bottlenecks = {name: [] for name in flows}
+    for link, parts in parts_by_link(capacities, flows).items():
+        load, capacity = sum(part * rates[name] for name, part in parts.items()), capacities[link]
+        assert load <= capacity, link
+        full = "yes" if load == capacity else "no"
+        link_rows.append([link, decimal(load), decimal(capacity), full, str(load)])
+        highest = max(levels[name] for name in parts)
+        for name in parts:
+            if load == capacity and levels[name] == highest and rates[name] < flows[name].demand:
+                bottlenecks[name].append(link)
+
+    flow_rows = []
+    for name, flow in flows.items():
+        rate, named = rates[name], bottlenecks[name]
+        assert flow.minimum <= rate <= flow.demand, name
+        assert rate == flow.demand or named, name
+        flow_rows.append([name, decimal(rate), decimal(flow.demand), listed(named), str(rate)])
+
+    # Python prints a fraction in lowest terms, so this checks those too.
+    assert rows(flow_table) == flow_rows
+    assert rows(link_table) == link_rows
+    return Answer(rates, levels, bottlenecks)
+
+
+def check_changes(counts, table, before, after):
+    changed = {"gains": [], "loses": []}
+    for name, was in before.rates.items():
+        now = after.rates[name]
+        if now != was:
+            effect = "gains" if now > was else "loses"
+            old, new = listed(before.bottlenecks[name]), listed(after.bottlenecks[name])
+            numbers = [decimal(abs(now - was)), decimal(was), decimal(now)]
+            limit = new if new == old else f"{old} -> {new}"
+            changed[effect].append([name, effect, *numbers, limit, f"{was} -> {now}"])
+
+    gaining, losing = len(changed["gains"]), len(changed["loses"])
+    assert gaining and losing
+    unchanged = FLOWS - gaining - losing
+    assert counts == f"Flows: {gaining} gaining, {losing} losing, {unchanged} unchanged"
+    assert rows(table) == changed["gains"] + changed["loses"]
+
+
+def handovers(parts, flows, ample):
+    """Returns what an ample link carries as each of its flows freezes, by rising load."""
+
+    def load_at(level):
+        return sum(
+            part * (flows[name].minimum + flows[name].weight * min(level, ample.levels[name]))
+            for name, part in parts.items()
+        )
+
+    return {name: load_at(ample.levels[name]) for name in sorted(parts, key=ample.levels.get)}
 
 
 def main():
     rng = random.Random(1)
     capacities = {f"l{n}": rng.randint(400, 4000) for n in range(LINKS)}
     flows = {f"f{n}": random_flow(rng, list(capacities)) for n in range(FLOWS)}
-    before, named = checked_rates(capacities, flows)
+    before = checked_rates(capacities, flows)
+    firsts = Counter(links[0] for links in before.bottlenecks.values() if links)
+    [(busiest, _)] = firsts.most_common(1)
 
-    [(busiest, _)] = Counter(links[0] for links in named.values()).most_common(1)
-    sections = run(capacities, flows, "upgrade", "-", busiest, "1000000").split("\n\n")
-    takeover = Fraction(re.search(r"\(exactly (\d+/\d+)\)", sections[-1])[1])
+    def with_capacity(capacity):
+        return checked_rates({**capacities, busiest: capacity}, flows)
 
-    # The proposal is far beyond the takeover, so the takeover's capacity gives the same rates.
-    after, _ = checked_rates({**capacities, busiest: takeover}, flows)
-    expected = {
-        name: ("gains" if after[name] > rate else "loses", f"{rate} -> {after[name]}")
-        for name, rate in before.items()
-        if after[name] != rate
-    }
-    assert {row[0]: (row[1], row[6]) for row in rows(sections[2])} == expected
-    assert {effect for effect, _ in expected.values()} == {"gains", "loses"}
+    report = run(capacities, flows, "upgrade", "-", busiest, str(AMPLE))
+    _, counts, change_table, _, handover_table, conclusion = report.split("\n\n")
+    after = with_capacity(AMPLE)
+    check_changes(counts, change_table, before, after)
+
+    points = handovers(parts_by_link(capacities, flows)[busiest], flows, after)
+    assert rows(handover_table) == [
+        [name, decimal(point), listed(after.bottlenecks[name]), str(point)]
+        for name, point in points.items()
+        if point > capacities[busiest]
+    ]
+
+    # The takeover's capacity is enough, and a hair less holds back the flows that it says are last.
+    takeover = Fraction(re.search(r"\(exactly (\d+/\d+)\)", conclusion)[1])
+    assert with_capacity(takeover).rates == after.rates
+    short = with_capacity(takeover - Fraction(1, takeover.denominator * 10**30))
+    last = [name for name, point in points.items() if point == takeover]
+    assert last
+    for name in last:
+        assert short.rates[name] < after.rates[name], name
+        assert busiest in short.bottlenecks[name], name
+
+    # In this network, those flows end at their demands.
+    assert not any(after.bottlenecks[name] for name in last)
+    assert conclusion == (
+        f"Beyond a capacity of {decimal(takeover)} (exactly {takeover}), "
+        f"the last flows that {busiest} held back are satisfied.\n"
+        f"More than that on {busiest} changes no rate.\n"
+    )
 
 
 main()
