@@ -15,7 +15,7 @@ pub data Allocation {
 pub data Overloaded { links: List<Overload> }
 
 pub spec fn is_full(link: Link, rates: [Fraction]) -> Bool {
-  load(link.crossings, rates).equals(link.capacity.value())
+  load(link.crossings, rates) == link.capacity.value()
 }
 
 // The flow crosses the link, and no flow that does has a higher level.
@@ -34,11 +34,11 @@ pub spec fn is_fair(network: Network, allocation: Allocation) -> Bool {
 
   links_fit = every at, link in network.links {
     load(link.crossings, rates).at_most(link.capacity.value())
-      and allocation.loads[at].value().equals(load(link.crossings, rates))
+      and allocation.loads[at].value() == load(link.crossings, rates)
   }
 
   rates_follow_levels = every at, flow in network.flows {
-    rates[at].value().equals(flow.rate_at_level(levels[at]))
+    rates[at].value() == flow.rate_at_level(levels[at])
       and rates[at].value().at_most(flow.demand.value())
   }
 
@@ -81,9 +81,7 @@ fn accept(network: Network, take levels: List<Fraction>) -> Allocation? {
 fn rates_at(network: Network, levels: [Fraction]) -> List<Fraction> {
   require levels.size == network.flows.size
   claim result.size == levels.size
-  claim every at, flow in network.flows {
-    result[at].value().equals(flow.rate_at_level(levels[at]))
-  }
+  claim every at, flow in network.flows { result[at].value() == flow.rate_at_level(levels[at]) }
 
   var rates = List<Fraction>()
   for at, flow in network.flows { rates.push(flow.rate_at(levels[at])) }
@@ -94,7 +92,7 @@ fn rates_at(network: Network, levels: [Fraction]) -> List<Fraction> {
 fn loads_that_fit(network: Network, rates: [Fraction]) -> List<Fraction>? {
   claim if result is some(carried) {
     carried.size == network.links.size and every at, link in network.links {
-      carried[at].value().equals(load(link.crossings, rates))
+      carried[at].value() == load(link.crossings, rates)
         and carried[at].value().at_most(link.capacity.value())
     }
   }
@@ -138,7 +136,7 @@ fn full_links_led(network: Network, levels: [Fraction], carried: [Fraction]) -> 
   claim every flow, named in result {
     every at in named {
       at < network.links.size
-        and carried[at].value().equals(network.links[at].capacity.value())
+        and carried[at].value() == network.links[at].capacity.value()
         and leads(flow, network.links[at], levels)
     }
   }

@@ -10,10 +10,13 @@ pub type Fraction { top: Nat, bottom: Nat } where not bottom.is_zero()
 
 pub type Positive = Fraction where not it.is_zero()
 
-pub spec fn Fraction.value(self) -> Ratio { Ratio { top: @top.value(), bottom: @bottom.value() } }
+pub spec fn Fraction.value(self) -> Ratio {
+  opaque
+  ratio.of(@top.value(), @bottom.value())
+}
 
 pub fn Fraction.whole(n: u64) -> Fraction {
-  claim result.value() == ratio.whole(n)
+  claim result.value() == ratio.of(n, 1)
 
   Fraction { top: Nat.from_u64(n), bottom: Nat.from_u64(1) }
 }
@@ -21,52 +24,69 @@ pub fn Fraction.whole(n: u64) -> Fraction {
 pub fn Fraction.zero() -> Fraction { Fraction.whole(0) }
 
 pub fn Fraction.is_zero(self) -> Bool {
-  claim result == (@value().top == 0)
+  claim result == (@value() == ratio.zero())
 
+  proof ratio.equality_of(@top.value(), @bottom.value(), 0, 1)
   @top.is_zero()
 }
 
 // Returns -1, 0 or 1, as this is less than, equal to or greater than `other`.
 pub fn Fraction.compare(self, other: Fraction) -> Int {
   claim (result < 0) == @value().below(other.value())
-  claim (result == 0) == @value().equals(other.value())
+  claim (result == 0) == (@value() == other.value())
   claim (result <= 0) == @value().at_most(other.value())
 
+  proof textbook_rules(self, other)
   if @bottom == other.bottom { return @top.compare(other.top) }
   @top.mul(other.bottom).compare(other.top.mul(@bottom))
 }
 
-pub fn Fraction.is_below(self, other: Fraction) -> Bool { @compare(other) < 0 }
+pub fn Fraction.is_below(self, other: Fraction) -> Bool {
+  claim result == @value().below(other.value())
+
+  @compare(other) < 0
+}
 
 pub fn Fraction.plus(self, other: Fraction) -> Fraction {
-  claim result.value().equals(@value().plus(other.value()))
+  claim result.value() == @value().plus(other.value())
 
   bottoms = factor(@bottom, other.bottom)
-  over_common_bottom(@top.mul(bottoms.right).add(other.top.mul(bottoms.left)), bottoms)
+  sum = over_common_bottom(@top.mul(bottoms.right).add(other.top.mul(bottoms.left)), bottoms)
+  proof is_sum(sum, self, other)
+  sum
 }
 
 // Returns none if `other` is larger.
 pub fn Fraction.minus(self, other: Fraction) -> Fraction? {
   claim (result is none) == @value().below(other.value())
-  claim if result is some(rest) { rest.value().plus(other.value()).equals(@value()) }
+  claim if result is some(rest) { rest.value().plus(other.value()) == @value() }
 
   bottoms = factor(@bottom, other.bottom)
+  proof textbook_rules(self, other)
   top = try @top.mul(bottoms.right).checked_sub(other.top.mul(bottoms.left))
-  over_common_bottom(top, bottoms)
+  rest = over_common_bottom(top, bottoms)
+  proof is_sum(self, rest, other)
+  proof ratio.sums_commute(rest.value(), other.value())
+  proof ratio.adding_never_lowers(other.value(), rest.value())
+  rest
 }
 
 pub fn Fraction.times(self, other: Fraction) -> Fraction {
-  claim result.value().equals(@value().times(other.value()))
+  claim result.value() == @value().times(other.value())
 
   first = factor(@top, other.bottom)
   second = factor(other.top, @bottom)
-  Fraction { top: first.left.mul(second.left), bottom: first.right.mul(second.right) }
+  product = Fraction { top: first.left.mul(second.left), bottom: first.right.mul(second.right) }
+  proof is_product(product, self, other)
+  product
 }
 
 pub fn Fraction.over(self, divisor: Positive) -> Fraction {
-  claim result.value().times(divisor.value()).equals(@value())
+  claim result.value().times(divisor.value()) == @value()
 
-  @times(Fraction { top: divisor.bottom, bottom: divisor.top })
+  inverse = Fraction { top: divisor.bottom, bottom: divisor.top }
+  proof inverse_undoes(self, inverse, divisor)
+  @times(inverse)
 }
 
 // Prints as 10 or 10/3.
@@ -141,4 +161,49 @@ fn over_common_bottom(top: Nat, bottoms: Factored) -> Fraction {
 
   reduced = factor(top, bottoms.common)
   Fraction { top: reduced.left, bottom: reduced.right.mul(bottoms.left).mul(bottoms.right) }
+}
+
+// The lemmas below go from a Fraction's two numbers to its value.
+
+proof fn textbook_rules(x: Fraction, y: Fraction) {
+  (a, b, c, d) = (x.top.value(), x.bottom.value(), y.top.value(), y.bottom.value())
+  claim x.value().below(y.value()) == (a * d < c * b)
+  claim (x.value() == y.value()) == (a * d == c * b)
+
+  ratio.order_of(a, b, c, d)
+  ratio.equality_of(a, b, c, d)
+}
+
+proof fn is_sum(sum: Fraction, x: Fraction, y: Fraction) {
+  (a, b, c, d) = (x.top.value(), x.bottom.value(), y.top.value(), y.bottom.value())
+
+  require sum.top.value() * (b * d) == (a * d + c * b) * sum.bottom.value()
+
+  claim sum.value() == x.value().plus(y.value())
+
+  ratio.sum_of(a, b, c, d)
+  ratio.equality_of(sum.top.value(), sum.bottom.value(), a * d + c * b, b * d)
+}
+
+proof fn is_product(product: Fraction, x: Fraction, y: Fraction) {
+  (a, b, c, d) = (x.top.value(), x.bottom.value(), y.top.value(), y.bottom.value())
+
+  require product.top.value() * (b * d) == a * c * product.bottom.value()
+
+  claim product.value() == x.value().times(y.value())
+
+  ratio.product_of(a, b, c, d)
+  ratio.equality_of(product.top.value(), product.bottom.value(), a * c, b * d)
+}
+
+proof fn inverse_undoes(x: Fraction, inverse: Fraction, y: Fraction) {
+  (a, b, c, d) = (x.top.value(), x.bottom.value(), y.top.value(), y.bottom.value())
+
+  require inverse.top.value() == d, inverse.bottom.value() == c
+
+  claim x.value().times(inverse.value()).times(y.value()) == x.value()
+
+  ratio.product_of(a, b, d, c)
+  ratio.product_of(a * d, b * c, c, d)
+  ratio.equality_of(a * d * c, b * c * d, a, b)
 }

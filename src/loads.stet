@@ -5,17 +5,17 @@ import ./ratio { Ratio }
 
 // The sum, over these crossings, of the part that crosses times the flow's rate.
 pub spec fn load(crossings: [Crossing], rates: [Fraction]) -> Ratio {
-  last = crossings.last() else return ratio.whole(0)
-  rate = if last.flow < rates.size { rates[last.flow].value() } else { ratio.whole(0) }
+  last = crossings.last() else return ratio.zero()
+  rate = if last.flow < rates.size { rates[last.flow].value() } else { ratio.zero() }
   load(crossings[..crossings.size - 1], rates).plus(last.part.value().times(rate))
 }
 
 pub fn carried(link: Link, rates: [Fraction]) -> Fraction {
-  claim result.value().equals(load(link.crossings, rates))
+  claim result.value() == load(link.crossings, rates)
 
   var total = Fraction.zero()
   for at, crossing in link.crossings {
-    invariant total.value().equals(load(link.crossings[..at], rates))
+    invariant total.value() == load(link.crossings[..at], rates)
 
     total = total.plus(crossing.part.times(rates[crossing.flow]))
   }
@@ -40,7 +40,7 @@ pub spec fn lists_overloads(network: Network, overloads: [Overload]) -> Bool {
 
   is_complete and every overload in overloads {
     overload.link < network.links.size
-      and overload.guaranteed.value().equals(guaranteed_load(network, network.links[overload.link]))
+      and overload.guaranteed.value() == guaranteed_load(network, network.links[overload.link])
   }
 }
 

@@ -21,7 +21,7 @@ pub spec fn Flow.rate_at_level(self, level: Fraction) -> Ratio {
 }
 
 pub fn Flow.rate_at(self, level: Fraction) -> Fraction {
-  claim result.value().equals(@rate_at_level(level))
+  claim result.value() == @rate_at_level(level)
 
   @minimum.plus(@weight.times(level))
 }

@@ -11,7 +11,10 @@ pub proof fn no_guarantee_is_cut(network: Network, fair: Allocation, flow: Size)
   claim network.flows[flow].minimum.value().at_most(fair.rates[flow].value())
 
   terms = network.flows[flow]
-  prove terms.minimum.value().at_most(terms.rate_at_level(fair.levels[flow]))
+  ratio.adding_never_lowers(
+    terms.minimum.value(),
+    terms.weight.value().times(fair.levels[flow].value()),
+  )
 }
 
 pub proof fn a_short_flow_crosses_a_full_link(network: Network, fair: Allocation, flow: Size) {
@@ -74,7 +77,7 @@ proof fn load_rises_with_rates(
     rest = crossings[..crossings.size - 1]
     load_rises_with_rates(rest, low, high, flow)
     ratio.scaling_keeps_order(last.part.value(), low[last.flow].value(), high[last.flow].value())
-    ratio.adding_keeps_order(
+    ratio.sums_keep_order(
       load(rest, low),
       load(rest, high),
       last.part.value().times(low[last.flow].value()),

@@ -49,11 +49,9 @@ pub fn study(network: Network, link: Size, capacity: Fraction) -> Study {
 
 pub fn effect(before: Fraction, after: Fraction) -> Effect {
   claim match result {
-    :gains(amount) =>
-      not amount.is_zero() and amount.value().plus(before.value()).equals(after.value())
-    :loses(amount) =>
-      not amount.is_zero() and amount.value().plus(after.value()).equals(before.value())
-    :unchanged => before.value().equals(after.value())
+    :gains(amount) => not amount.is_zero() and amount.value().plus(before.value()) == after.value()
+    :loses(amount) => not amount.is_zero() and amount.value().plus(after.value()) == before.value()
+    :unchanged => before.value() == after.value()
   }
 
   if after.minus(before) is some(gain) {
