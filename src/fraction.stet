@@ -5,7 +5,8 @@ import ./ratio { Ratio }
 
 const decimal_places = 3
 
-// Always in lowest terms, so `==` compares values.
+// Kept in lowest terms, to be short and to print well. That rests on the library's `gcd`, which
+// isn't proved, so no comparison relies on it.
 pub type Fraction { top: Nat, bottom: Nat } where not bottom.is_zero()
 
 pub type Positive = Fraction where not it.is_zero()
@@ -39,6 +40,14 @@ pub fn Fraction.compare(self, other: Fraction) -> Int {
   proof textbook_rules(self, other)
   if @bottom == other.bottom { return @top.compare(other.top) }
   @top.mul(other.bottom).compare(other.top.mul(@bottom))
+}
+
+Fraction is Equal {
+  fn equals(self, other: Self) -> Bool {
+    claim result == (@value() == other.value())
+
+    @compare(other) == 0
+  }
 }
 
 pub fn Fraction.is_below(self, other: Fraction) -> Bool {

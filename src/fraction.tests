@@ -4,10 +4,13 @@ fn fraction(top: Int, bottom: Int) -> Fraction {
   Fraction.whole(u64(top)).over(Fraction.whole(u64(bottom)))
 }
 
+// `==` on Fractions only compares their values, so a test of lowest terms compares these.
+fn Fraction.terms(self) -> (Nat, Nat) { (@top, @bottom) }
+
 // Reduces with machine integers, and uses none of the module's arithmetic.
-fn lowest_terms(top: Int, bottom: Int) -> Fraction {
+fn lowest_terms(top: Int, bottom: Int) -> (Nat, Nat) {
   common = top.gcd(bottom)
-  Fraction { top: Nat.from_u64(u64(top / common)), bottom: Nat.from_u64(u64(bottom / common)) }
+  (Nat.from_u64(u64(top / common)), Nat.from_u64(u64(bottom / common)))
 }
 
 test "every result is in lowest terms" (a: u16, b: Bottom, c: u16, d: Bottom) {
@@ -15,17 +18,23 @@ test "every result is in lowest terms" (a: u16, b: Bottom, c: u16, d: Bottom) {
   right = fraction(c, d)
   (ad, cb, bd) = (Int(a) * d, Int(c) * b, Int(b) * d)
 
-  expect left == lowest_terms(a, b)
-  expect left.plus(right) == lowest_terms(ad + cb, bd)
-  expect left.times(right) == lowest_terms(Int(a) * c, bd)
+  expect left.terms() == lowest_terms(a, b)
+  expect left.plus(right).terms() == lowest_terms(ad + cb, bd)
+  expect left.times(right).terms() == lowest_terms(Int(a) * c, bd)
   expect left.compare(right) == (ad - cb).sign()
   if ad < cb {
     expect left.minus(right) is none
   } else {
-    expect left.minus(right) == lowest_terms(ad - cb, bd)
+    expect left.minus(right)?.terms() == lowest_terms(ad - cb, bd)
   }
 
-  if c > 0 { expect left.over(right) == lowest_terms(ad, cb) }
+  if c > 0 { expect left.over(right).terms() == lowest_terms(ad, cb) }
+}
+
+test "fractions are equal by value, even if one wasn't reduced" {
+  two_quarters = Fraction { top: Nat.from_u64(2), bottom: Nat.from_u64(4) }
+  expect two_quarters == fraction(1, 2)
+  expect two_quarters != fraction(1, 4)
 }
 
 test "a sum stays exact far beyond 64 bits" {
@@ -37,15 +46,15 @@ test "a sum stays exact far beyond 64 bits" {
     sum = sum.minus(fraction(1, n)) else panic("it was added above")
   }
 
-  expect sum == Fraction.whole(1)
+  expect sum.terms() == lowest_terms(1, 1)
 }
 
 test "whole numbers, decimals and quotients are read exactly" {
-  expect Fraction.read("007") == fraction(7, 1)
-  expect Fraction.read("0.1") == fraction(1, 10)
-  expect Fraction.read("2.050") == fraction(41, 20)
-  expect Fraction.read("4/6") == fraction(2, 3)
-  expect Fraction.read("0/5") == Fraction.zero()
+  expect Fraction.read("007")?.terms() == lowest_terms(7, 1)
+  expect Fraction.read("0.1")?.terms() == lowest_terms(1, 10)
+  expect Fraction.read("2.050")?.terms() == lowest_terms(41, 20)
+  expect Fraction.read("4/6")?.terms() == lowest_terms(2, 3)
+  expect Fraction.read("0/5")?.terms() == lowest_terms(0, 1)
 }
 
 test "nothing else is a number" {
@@ -54,7 +63,7 @@ test "nothing else is a number" {
 }
 
 test "what is printed reads back" (top: u16, bottom: Bottom) {
-  expect Fraction.read("{fraction(top, bottom)}") == fraction(top, bottom)
+  expect Fraction.read("{fraction(top, bottom)}")?.terms() == lowest_terms(top, bottom)
 }
 
 test "a long number reads back" {

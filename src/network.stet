@@ -28,8 +28,8 @@ pub fn Flow.rate_at(self, level: Fraction) -> Fraction {
 
 pub fn Network.with_capacity(self, link: Size, capacity: Fraction) -> Network {
   require link < @links.size
-  claim result.flows == @flows
-  claim result.links == @links.with_item_at(link, Link { ..@links[link], capacity })
+  claim identical(result.flows, @flows)
+  claim identical(result.links, @links.with_item_at(link, Link { ..@links[link], capacity }))
 
   var links = copy @links
   links[link].capacity = capacity
