@@ -3,7 +3,8 @@
 import ./filling
 import ./fraction { Fraction }
 import ./loads { Overload, load }
-import ./network { Link, Network }
+import ./network { Link, Network, crosses }
+import ./ratio
 
 pub data Allocation {
   levels: List<Fraction>,  // for each flow, what it gets above its minimum per unit of weight
@@ -20,10 +21,17 @@ pub spec fn is_full(link: Link, rates: [Fraction]) -> Bool {
 
 // The flow crosses the link, and no flow that does has a higher level.
 pub spec fn leads(flow: Int, link: Link, levels: [Fraction]) -> Bool {
-  link.crossings.any(crossing => crossing.flow == flow) and every crossing in link.crossings {
+  crosses(flow, link.crossings) and every crossing in link.crossings {
     0 <= flow < levels.size
       and crossing.flow < levels.size
       and levels[crossing.flow].value().at_most(levels[flow].value())
+  }
+}
+
+// These are positions in a list of this size, in order and without repeats.
+pub spec fn is_in_order(positions: [Size], size: Int) -> Bool {
+  every j, position in positions {
+    position < size and every i in 0..j { positions[i] < position }
   }
 }
 
@@ -54,7 +62,17 @@ pub spec fn is_fair(network: Network, allocation: Allocation) -> Bool {
     }
   }
 
-  links_fit and rates_follow_levels and shortfalls_are_explained and bottlenecks_are_real
+  ties_are_all_named = every flow, named in bottlenecks {
+    is_in_order(named, network.links.size) and every at, link in network.links {
+      if named.size > 0 and is_full(link, rates) and leads(flow, link, levels) { named.has(at) }
+    }
+  }
+
+  links_fit
+    and rates_follow_levels
+    and shortfalls_are_explained
+    and bottlenecks_are_real
+    and ties_are_all_named
 }
 
 pub fn allocate(network: Network) -> Allocation {
@@ -133,35 +151,83 @@ fn explain_shortfalls(network: Network, rates: [Fraction], led: [List<Size>]) ->
 fn full_links_led(network: Network, levels: [Fraction], carried: [Fraction]) -> List<List<Size>> {
   require levels.size == network.flows.size, carried.size == network.links.size
   claim result.size == levels.size
+  claim every named in result { is_in_order(named, network.links.size) }
   claim every flow, named in result {
-    every at in named {
-      at < network.links.size
-        and carried[at].value() == network.links[at].capacity.value()
-        and leads(flow, network.links[at], levels)
+    every at, link in network.links {
+      named.has(at) == (carried[at].value() == link.capacity.value() and leads(flow, link, levels))
     }
   }
 
   var led = List.filled(levels.size, List<Size>())
   for at, link in network.links {
-    if carried[at].compare(link.capacity) != 0 { continue }
-    for flow in leaders(link, levels) { led[flow].push_unique(at) }
+    invariant led.size == levels.size and every named in led { is_in_order(named, at) }
+    invariant every flow, named in led {
+      every seen in 0..at {
+        named.has(seen)
+          == (carried[seen].value() == network.links[seen].capacity.value()
+            and leads(flow, network.links[seen], levels))
+      }
+    }
+
+    if carried[at] == link.capacity { name_link(edit led, at, leaders(link, levels)) }
   }
 
   led
 }
 
-// Returns the flows on this link that have the highest level, once for each of their crossings.
-fn leaders(link: Link, levels: [Fraction]) -> List<Size> {
-  claim every flow in result { leads(flow, link, levels) }
-
-  var highest = Fraction.zero()
-  for at, crossing in link.crossings {
-    invariant every seen in link.crossings[..at] {
-      seen.flow < levels.size and levels[seen.flow].value().at_most(highest.value())
-    }
-
-    if highest.is_below(levels[crossing.flow]) { highest = levels[crossing.flow] }
+// Adds the link to the end of each of these flows' lists, once.
+fn name_link(edit led: List<List<Size>>, link: Size, flows: [Size]) {
+  proved require every named in led { is_in_order(named, link) }
+  claim led.size == old led.size
+  claim every flow, named in led {
+    named == if flows.has(flow) { (old led)[flow] + [link] } else { (old led)[flow] }
   }
 
-  link.crossings.map(crossing => crossing.flow).filter(flow => levels[flow] == highest)
+  for at, flow in flows {
+    invariant led.size == old led.size and every other, named in led {
+      named == if flows[..at].has(other) { (old led)[other] + [link] } else { (old led)[other] }
+    }
+
+    if led[flow].last() != link { led[flow].push(link) }
+  }
+}
+
+// Returns the flows on this link that have the highest level, once for each of their crossings.
+fn leaders(link: Link, levels: [Fraction]) -> List<Size> {
+  claim every flow in 0..levels.size { result.has(flow) == leads(flow, link, levels) }
+
+  var highest = Fraction.zero(), found = List<Size>()
+  for at, crossing in link.crossings {
+    spec seen = link.crossings[..at]
+
+    invariant every earlier in seen {
+      earlier.flow < levels.size and levels[earlier.flow].value().at_most(highest.value())
+    }
+
+    invariant if found.is_empty() { at == 0 and highest.value() == ratio.zero() }
+    invariant every flow in found { flow < levels.size }
+    invariant every flow in 0..levels.size {
+      found.has(flow) == (crosses(flow, seen) and levels[flow].value() == highest.value())
+    }
+
+    versus_highest = levels[crossing.flow].compare(highest)
+    if versus_highest > 0 {
+      highest = levels[crossing.flow]
+      found.clear()
+    }
+
+    if versus_highest >= 0 { found.push(crossing.flow) }
+  }
+
+  prove if found.size > 0 {
+    found.has(found[0])
+      and crosses(found[0], link.crossings)
+      and levels[found[0]].value() == highest.value()
+  }
+
+  prove every flow in 0..levels.size {
+    if leads(flow, link, levels) { levels[flow].value() == highest.value() }
+  }
+
+  found
 }

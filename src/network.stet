@@ -16,6 +16,10 @@ pub data Network { links: List<Link>, flows: List<Flow> }
     every crossing in link.crossings { crossing.flow < flows.size }
   }
 
+pub spec fn crosses(flow: Int, crossings: [Crossing]) -> Bool {
+  crossings.any(crossing => crossing.flow == flow)
+}
+
 pub spec fn Flow.rate_at_level(self, level: Fraction) -> Ratio {
   @minimum.value().plus(@weight.value().times(level.value()))
 }
