@@ -2,12 +2,27 @@
 import ./fraction { Fraction }
 import ./network { Crossing, Link, Network }
 import ./ratio { Ratio }
+import ./totals
+
+pub spec fn value_at(numbers: [Fraction], at: Int) -> Ratio {
+  if 0 <= at < numbers.size { numbers[at].value() } else { ratio.zero() }
+}
 
 // The sum, over these crossings, of the part that crosses times the flow's rate.
 pub spec fn load(crossings: [Crossing], rates: [Fraction]) -> Ratio {
-  last = crossings.last() else return ratio.zero()
-  rate = if last.flow < rates.size { rates[last.flow].value() } else { ratio.zero() }
-  load(crossings[..crossings.size - 1], rates).plus(last.part.value().times(rate))
+  totals.total(crossings, flow => value_at(rates, flow))
+}
+
+pub proof fn load_rises_with_rates(crossings: [Crossing], low: [Fraction], high: [Fraction]) {
+  require every crossing in crossings {
+    value_at(low, crossing.flow).at_most(value_at(high, crossing.flow))
+  }
+
+  claim load(crossings, low).at_most(load(crossings, high))
+  claim load(crossings, low).below(load(crossings, high))
+    == crossings.any(crossing => value_at(low, crossing.flow).below(value_at(high, crossing.flow)))
+
+  totals.keep_order(crossings, flow => value_at(low, flow), flow => value_at(high, flow))
 }
 
 pub fn carried(link: Link, rates: [Fraction]) -> Fraction {

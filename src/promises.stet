@@ -3,7 +3,7 @@
 import ./allocation { Allocation, is_fair, is_full }
 import ./fraction { Fraction }
 import ./loads { load }
-import ./network { Crossing, Network }
+import ./network { Network }
 import ./ratio
 
 pub proof fn no_guarantee_is_cut(network: Network, fair: Allocation, flow: Size) {
@@ -53,35 +53,9 @@ pub proof fn more_costs_a_flow_no_better_off(
 
   // The other rates fit this link too.
   prove not load(link.crossings, fair.rates).below(load(link.crossings, other_rates))
-  load_rises_with_rates(link.crossings, fair.rates, other_rates, flow)
-}
-
-proof fn load_rises_with_rates(
-  crossings: [Crossing],
-  low: [Fraction],
-  high: [Fraction],
-  flow: Size,
-) {
-  require flow < low.size, high.size == low.size, low[flow].value().below(high[flow].value())
-  require every crossing in crossings { crossing.flow < low.size }
-  claim if every crossing in crossings {
-    low[crossing.flow].value().at_most(high[crossing.flow].value())
+  if every crossing in link.crossings {
+    fair.rates[crossing.flow].value().at_most(other_rates[crossing.flow].value())
   } {
-    load(crossings, low).at_most(load(crossings, high))
-      and if crossings.any(crossing => crossing.flow == flow) {
-        load(crossings, low).below(load(crossings, high))
-      }
-  }
-
-  if crossings.last() is some(last) {
-    rest = crossings[..crossings.size - 1]
-    load_rises_with_rates(rest, low, high, flow)
-    ratio.scaling_keeps_order(last.part.value(), low[last.flow].value(), high[last.flow].value())
-    ratio.sums_keep_order(
-      load(rest, low),
-      load(rest, high),
-      last.part.value().times(low[last.flow].value()),
-      last.part.value().times(high[last.flow].value()),
-    )
+    loads.load_rises_with_rates(link.crossings, fair.rates, other_rates)
   }
 }

@@ -7,6 +7,7 @@ import ./allocation
 import ./fraction { Fraction }
 import ./loads
 import ./network { Link, Network }
+import ./ratio { Ratio }
 
 // From `capacity` up, the flow gains nothing more. It's then held back by `next_bottlenecks`, or
 // satisfied if there are none.
@@ -19,6 +20,10 @@ pub data Takeover { capacity: Fraction, links: List<Size> }
 // Returns a handover for each flow that crosses the link, by rising capacity. Fails if the
 // guarantees overload another link.
 pub fn handovers(network: Network, link: Size) -> List<Handover> {
+  require link < network.links.size
+  claim fails
+    == any at, other in network.links { at != link and loads.is_overloaded(network, other) }
+
   upgraded = network.links[link]
   unlimited = allocation.allocate(network.with_capacity(link, never_full(network, upgraded)))
 
@@ -61,5 +66,21 @@ pub fn last_of(all: [Handover]) -> Takeover? {
 
 // Returns a capacity that the link's flows can't fill, even at their full demands.
 fn never_full(network: Network, link: Link) -> Fraction {
-  loads.carried(link, network.flows.map(flow => flow.demand)).plus(Fraction.whole(1))
+  claim demanded_load(network, link).below(result.value())
+  claim loads.guaranteed_load(network, link).below(result.value())
+
+  demands = network.flows.map(flow => flow.demand)
+  most = loads.carried(link, demands)
+  proof ratio.equality_of(1, 1, 0, 1)
+  proof ratio.adding_never_lowers(most.value(), ratio.of(1, 1))
+  proof loads.load_rises_with_rates(
+    link.crossings,
+    network.flows.map(flow => flow.minimum),
+    demands,
+  )
+  most.plus(Fraction.whole(1))
+}
+
+spec fn demanded_load(network: Network, link: Link) -> Ratio {
+  loads.load(link.crossings, network.flows.map(flow => flow.demand))
 }

@@ -1,5 +1,5 @@
 // What would change if one link had another capacity.
-import ./allocation { Allocation, allocate, is_fair }
+import ./allocation { Allocation, Overloaded, allocate, is_fair }
 import ./fraction { Fraction }
 import ./loads { Overload }
 import ./network { Network }
@@ -23,7 +23,14 @@ pub type Effect = gains(Fraction) | loses(Fraction) | unchanged
 // Fails if the guarantees would overload a link after the upgrade.
 pub fn study(network: Network, link: Size, capacity: Fraction) -> Study {
   require link < network.links.size
-  claim if succeeds { is_fair(network.with_capacity(link, capacity), result.after) }
+  spec upgraded = network.with_capacity(link, capacity)
+  claim fails == upgraded.links.any(each_link => loads.is_overloaded(upgraded, each_link))
+  claim if fails Overloaded(overloaded) { loads.lists_overloads(upgraded, overloaded.links) }
+  claim if succeeds {
+    result.link == link and result.capacity.value() == capacity.value()
+  }
+
+  claim if succeeds { is_fair(upgraded, result.after) }
   claim if succeeds {
     match result.before {
       :fair(before) => is_fair(network, before)

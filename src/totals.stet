@@ -1,0 +1,30 @@
+// Sums over a link's crossings, for claims. Nothing here runs.
+import ./network { Crossing }
+import ./ratio { Ratio }
+
+// The sum, over these crossings, of the part that crosses times some amount for the flow.
+pub spec fn total(crossings: [Crossing], amount: fn(Size) -> Ratio) -> Ratio {
+  last = crossings.last() else return ratio.zero()
+  total(crossings[..crossings.size - 1], amount).plus(last.part.value().times(amount(last.flow)))
+}
+
+pub proof fn keep_order(crossings: [Crossing], low: fn(Size) -> Ratio, high: fn(Size) -> Ratio) {
+  require every crossing in crossings { low(crossing.flow).at_most(high(crossing.flow)) }
+  claim total(crossings, low).at_most(total(crossings, high))
+  claim total(crossings, low).below(total(crossings, high))
+    == crossings.any(crossing => low(crossing.flow).below(high(crossing.flow)))
+
+  if crossings.last() is some(last) {
+    rest = crossings[..crossings.size - 1]
+    keep_order(rest, low, high)
+    part = last.part.value()
+    ratio.scaling_keeps_order(part, low(last.flow), high(last.flow))
+    ratio.scaling_keeps_order(part, high(last.flow), low(last.flow))
+    ratio.sums_keep_order(
+      total(rest, low),
+      total(rest, high),
+      part.times(low(last.flow)),
+      part.times(high(last.flow)),
+    )
+  }
+}
