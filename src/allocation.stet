@@ -46,7 +46,7 @@ pub spec fn is_fair(network: Network, allocation: Allocation) -> Bool {
   }
 
   rates_follow_levels = every at, flow in network.flows {
-    rates[at].value() == flow.rate_at_level(levels[at])
+    rates[at].value() == flow.rate_at_level(levels[at].value())
       and rates[at].value().at_most(flow.demand.value())
   }
 
@@ -99,7 +99,9 @@ fn accept(network: Network, take levels: List<Fraction>) -> Allocation? {
 fn rates_at(network: Network, levels: [Fraction]) -> List<Fraction> {
   require levels.size == network.flows.size
   claim result.size == levels.size
-  claim every at, flow in network.flows { result[at].value() == flow.rate_at_level(levels[at]) }
+  claim every at, flow in network.flows {
+    result[at].value() == flow.rate_at_level(levels[at].value())
+  }
 
   var rates = List<Fraction>()
   for at, flow in network.flows { rates.push(flow.rate_at(levels[at])) }

@@ -20,12 +20,20 @@ pub spec fn crosses(flow: Int, crossings: [Crossing]) -> Bool {
   crossings.any(crossing => crossing.flow == flow)
 }
 
-pub spec fn Flow.rate_at_level(self, level: Fraction) -> Ratio {
-  @minimum.value().plus(@weight.value().times(level.value()))
+pub spec fn Flow.rate_at_level(self, level: Ratio) -> Ratio {
+  @minimum.value().plus(@weight.value().times(level))
+}
+
+pub proof fn Flow.rate_rises(self, low: Ratio, high: Ratio) {
+  claim @rate_at_level(low).below(@rate_at_level(high)) == low.below(high)
+
+  weight = @weight.value()
+  ratio.scaling_keeps_order(weight, low, high)
+  ratio.adding_keeps_order(weight.times(low), weight.times(high), @minimum.value())
 }
 
 pub fn Flow.rate_at(self, level: Fraction) -> Fraction {
-  claim result.value() == @rate_at_level(level)
+  claim result.value() == @rate_at_level(level.value())
 
   @minimum.plus(@weight.times(level))
 }

@@ -5,6 +5,7 @@ import ./fraction { Fraction }
 import ./loads { load }
 import ./network { Network }
 import ./ratio
+import ./trials { Trial }
 
 pub proof fn no_guarantee_is_cut(network: Network, fair: Allocation, flow: Size) {
   require is_fair(network, fair), flow < network.flows.size
@@ -57,5 +58,22 @@ pub proof fn more_costs_a_flow_no_better_off(
     fair.rates[crossing.flow].value().at_most(other_rates[crossing.flow].value())
   } {
     loads.load_rises_with_rates(link.crossings, fair.rates, other_rates)
+  }
+}
+
+// The rules leave no choice, so rates that pass the check are the only ones that could.
+pub proof fn fair_rates_are_unique(network: Network, one: Allocation, other: Allocation) {
+  require is_fair(network, one), is_fair(network, other)
+  claim every flow in 0..network.flows.size { one.rates[flow].value() == other.rates[flow].value() }
+
+  if network.links.size > 0 {
+    (a, b) = (Trial { network, fair: one }, Trial { network, fair: other })
+    if trials.first_to_differ(a, b, network.flows.size) is some(flow) {
+      if a.level(flow).below(b.level(flow)) {
+        trials.only_the_link_differs(network, 0, a, b, flow)
+      } else {
+        trials.only_the_link_differs(network, 0, b, a, flow)
+      }
+    }
   }
 }

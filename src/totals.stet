@@ -28,3 +28,10 @@ pub proof fn keep_order(crossings: [Crossing], low: fn(Size) -> Ratio, high: fn(
     )
   }
 }
+
+pub proof fn are_equal(crossings: [Crossing], a: fn(Size) -> Ratio, b: fn(Size) -> Ratio) {
+  require every crossing in crossings { a(crossing.flow) == b(crossing.flow) }
+  claim total(crossings, a) == total(crossings, b)
+
+  if crossings.size > 0 { are_equal(crossings[..crossings.size - 1], a, b) }
+}
