@@ -114,9 +114,9 @@ proof fn zero_is_least(a: Ratio) {
 
 // The laws of arithmetic.
 
-pub proof fn zero_changes_no_sum(a: Ratio) {
-  claim a.plus(zero()) == a
-  claim a.times(zero()) == zero()
+pub proof fn laws_of_zero(a: Ratio) {
+  claim a.plus(zero()) == a and zero().plus(a) == a
+  claim a.times(zero()) == zero() and zero().times(a) == zero()
 
   sum_of(a.top, a.bottom, 0, 1)
   product_of(a.top, a.bottom, 0, 1)
@@ -161,7 +161,7 @@ pub proof fn adding_never_lowers(a: Ratio, added: Ratio) {
   claim a.at_most(a.plus(added))
   claim a.below(a.plus(added)) == (added != zero())
 
-  zero_changes_no_sum(a)
+  laws_of_zero(a)
   adding_keeps_order(zero(), added, a)
   adding_keeps_order(added, zero(), a)
 }
@@ -175,6 +175,16 @@ pub proof fn sums_associate(a: Ratio, b: Ratio, c: Ratio) {
   sum_of(a.top, a.bottom, b.top * c.bottom + c.top * b.bottom, b.bottom * c.bottom)
 }
 
+pub proof fn sums_regroup(a: Ratio, b: Ratio, c: Ratio, d: Ratio) {
+  claim a.plus(b).plus(c.plus(d)) == a.plus(c).plus(b.plus(d))
+
+  sums_associate(a, b, c.plus(d))
+  sums_associate(b, c, d)
+  sums_commute(b, c)
+  sums_associate(c, b, d)
+  sums_associate(a, c, b.plus(d))
+}
+
 pub proof fn products_associate(a: Ratio, b: Ratio, c: Ratio) {
   claim a.times(b).times(c) == a.times(b.times(c))
 
@@ -186,10 +196,14 @@ pub proof fn products_commute(a: Ratio, b: Ratio) { claim a.times(b) == b.times(
 
 pub proof fn products_distribute(a: Ratio, b: Ratio, c: Ratio) {
   claim a.times(b.plus(c)) == a.times(b).plus(a.times(c))
+  claim b.plus(c).times(a) == b.times(a).plus(c.times(a))
 
   top = a.top * (b.top * c.bottom + c.top * b.bottom)
   bottom = a.bottom * b.bottom * c.bottom
   product_of(a.top, a.bottom, b.top * c.bottom + c.top * b.bottom, b.bottom * c.bottom)
   sum_of(a.top * b.top, a.bottom * b.bottom, a.top * c.top, a.bottom * c.bottom)
   equality_of(top, bottom, a.bottom * top, a.bottom * bottom)
+  products_commute(a, b)
+  products_commute(a, c)
+  products_commute(a, b.plus(c))
 }

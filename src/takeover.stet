@@ -3,11 +3,15 @@
 // Filling goes the same way, whatever a link's capacity, until that link is full. So one run with
 // the link unlimited covers every capacity: the link stops holding a flow back once it can carry
 // what it had on it, in that run, when the flow froze.
-import ./allocation
+part proofs/takeover
+
+import ./allocation { Allocation }
 import ./fraction { Fraction }
 import ./loads
-import ./network { Link, Network }
+import ./network { Crossing, Link, Network, crosses }
 import ./ratio { Ratio }
+import ./totals
+import ./trials { Trial }
 
 // From `capacity` up, the flow gains nothing more. It's then held back by `next_bottlenecks`, or
 // satisfied if there are none.
@@ -17,40 +21,154 @@ pub data Handover { flow: Size, capacity: Fraction, next_bottlenecks: List<Size>
 // it held back, and there are none if those flows are satisfied.
 pub data Takeover { capacity: Fraction, links: List<Size> }
 
-// Returns a handover for each flow that crosses the link, by rising capacity. Fails if the
-// guarantees overload another link.
+// What a Handover promises, about the fair rates at every capacity that the link could have.
+pub spec fn is_handover(network: Network, link: Int, handover: Handover) -> Bool {
+  (flow, point) = (handover.flow, handover.capacity.value())
+  bottleneck_changes = every trial: Trial {
+    if trial.is_of(network, link) {
+      (if trial.capacity(link).below(point) { trial.is_held_by(flow, link) })
+        and if point.below(trial.capacity(link)) {
+          trial.fair.bottlenecks.get(flow) == handover.next_bottlenecks
+        }
+    }
+  }
+
+  rate_stops_rising = every trial: Trial {
+    every ample: Trial {
+      if trial.is_of(network, link)
+          and ample.is_of(network, link)
+          and point.at_most(ample.capacity(link)) {
+        if trial.capacity(link).below(point) {
+          trial.rate(flow).below(ample.rate(flow))
+        } else {
+          trial.rate(flow) == ample.rate(flow)
+        }
+      }
+    }
+  }
+
+  bottleneck_changes and rate_stops_rising
+}
+
+// There's one for each flow that crosses the link, by rising capacity.
+pub spec fn are_in_turn(link: Link, all: [Handover]) -> Bool {
+  (every crossing in link.crossings { all.any(handover => handover.flow == crossing.flow) })
+    and every j, later in all {
+      crosses(later.flow, link.crossings) and every i in 0..j {
+        all[i].flow != later.flow and all[i].capacity.value().at_most(later.capacity.value())
+      }
+    }
+}
+
+// Fails if the guarantees overload another link.
 pub fn handovers(network: Network, link: Size) -> List<Handover> {
   require link < network.links.size
   claim fails
     == any at, other in network.links { at != link and loads.is_overloaded(network, other) }
-
-  upgraded = network.links[link]
-  unlimited = allocation.allocate(network.with_capacity(link, never_full(network, upgraded)))
-
-  // For each flow, how fast it adds to the link's load as the level rises.
-  var weights = Map<Size, Fraction>(), rising = Fraction.zero()
-  for crossing in upgraded.crossings {
-    added = crossing.part.times(network.flows[crossing.flow].weight)
-    edit weight = weights.get_or_insert(crossing.flow, Fraction.zero())
-    weight = weight.plus(added)
-    rising = rising.plus(added)
+  claim if succeeds { are_in_turn(network.links[link], result) }
+  claim if succeeds {
+    every handover in result { is_handover(network, link, handover) }
   }
 
-  var order = weights.entry_list()
-  order.sort_with((a, b) => unlimited.levels[a.key].is_below(unlimited.levels[b.key]))
+  ample = network.with_capacity(link, never_full(network, network.links[link]))
+  fair = allocation.allocate(ample)
+  found = read_handovers(ample, fair, link)
 
-  var found = List<Handover>(), level = Fraction.zero()
-  var load = loads.carried(upgraded, network.minimums())
-  for entry in order {
-    flow = entry.key
-    rise = unlimited.levels[flow].minus(level) else panic("the flows are sorted by level")
-    level = unlimited.levels[flow]
-    load = load.plus(rising.times(rise))
-    rising = rising.minus(entry.value) else panic("a rising flow's weight is counted")
-    found.push(Handover { flow, capacity: load, next_bottlenecks: unlimited.bottlenecks[flow] })
+  spec unlimited = Trial { network: ample, fair }
+  proof loads.load_rises_with_rates(
+    ample.links[link].crossings,
+    fair.rates,
+    network.flows.map(flow => flow.demand),
+  )
+  prove is_unlimited(network, link, unlimited)
+  prove every handover in found { is_handover(network, link, handover) } by {
+    reading_is_right(network, link, unlimited, handover)
   }
 
   found
+}
+
+// Replays the filling of one link, and notes its load as each of its flows stops.
+fn read_handovers(network: Network, fair: Allocation, link: Size) -> List<Handover> {
+  require link < network.links.size
+  proved require allocation.is_fair(network, fair)
+  spec trial = Trial { network, fair }
+  claim are_in_turn(network.links[link], result)
+  claim every handover in result { is_read_from(trial, network.links[link], handover) }
+
+  upgraded = network.links[link]
+  speeds = speeds_on(network, upgraded)
+  order = by_rising_level(upgraded, fair.levels)
+
+  var found = List<Handover>(), level = Fraction.zero()
+  var load = loads.carried(upgraded, network.minimums())
+  weights: List<Fraction> = network.flows.map(flow => flow.weight)
+  var rising = loads.carried(upgraded, weights)
+  proof filling_starts(trial, upgraded, weights, order[..0])
+  for at, flow in order {
+    invariant level.value() == if at == 0 { ratio.zero() } else { trial.level(order[at - 1]) }
+    invariant load.value() == trial.load_by(upgraded, level.value())
+    invariant rising.value() == speed_without(network, upgraded, order[..at])
+    invariant found.size == at and every i, handover in found {
+      handover.flow == order[i] and is_read_from(trial, upgraded, handover)
+    }
+
+    rise = fair.levels[flow].minus(level) else panic("the flows are sorted by level")
+    proof filling_advances(trial, upgraded, order, at, level.value(), rise.value())
+    level = fair.levels[flow]
+    load = load.plus(rising.times(rise))
+
+    still_rising = rising.minus(speeds[flow]) else panic("a rising flow's speed is counted")
+    proof flow_stops(network, upgraded, order, at, still_rising.value())
+    rising = still_rising
+    found.push(Handover { flow, capacity: load, next_bottlenecks: fair.bottlenecks[flow] })
+  }
+
+  proof readings_are_in_turn(trial, upgraded, order, found)
+  found
+}
+
+// Returns, for each flow, how fast it adds to the link's load as the level rises.
+fn speeds_on(network: Network, link: Link) -> List<Fraction> {
+  claim result.size == network.flows.size
+  claim every flow, speed in result { speed.value() == speed_of(network, link.crossings, flow) }
+
+  var speeds = List.filled(network.flows.size, Fraction.zero())
+  for at, crossing in link.crossings {
+    invariant speeds.size == network.flows.size and every flow, speed in speeds {
+      speed.value() == speed_of(network, link.crossings[..at], flow)
+    }
+
+    added = crossing.part.times(network.flows[crossing.flow].weight)
+    speeds[crossing.flow] = speeds[crossing.flow].plus(added)
+    prove every flow, speed in speeds {
+      speed.value() == speed_of(network, link.crossings[..at + 1], flow)
+    } by {
+      crossing_adds_speed(network, link.crossings, at, flow)
+    }
+  }
+
+  speeds
+}
+
+// Returns the flows that cross the link, in the order that they stop.
+fn by_rising_level(link: Link, levels: [Fraction]) -> List<Size> {
+  proved require every crossing in link.crossings { crossing.flow < levels.size }
+  claim is_stopping_order(link, levels, result)
+
+  var flows = Set.of(link.crossings.map(crossing => crossing.flow)).keys()
+  flows.sort_with((a, b) => levels[a].is_below(levels[b]))
+
+  // The sort's own claim needs comparisons that can't run out of memory, so the order is checked.
+  for at, flow in flows {
+    invariant every j in 0..at {
+      every i in 0..j { levels[flows[i]].value().at_most(levels[flows[j]].value()) }
+    }
+
+    if at > 0 and levels[flow].is_below(levels[flows[at - 1]]) { panic("the flows are sorted") }
+  }
+
+  flows
 }
 
 // Returns none if no flow crosses the link.

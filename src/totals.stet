@@ -35,3 +35,47 @@ pub proof fn are_equal(crossings: [Crossing], a: fn(Size) -> Ratio, b: fn(Size) 
 
   if crossings.size > 0 { are_equal(crossings[..crossings.size - 1], a, b) }
 }
+
+pub proof fn add_up(
+  crossings: [Crossing],
+  sum: fn(Size) -> Ratio,
+  a: fn(Size) -> Ratio,
+  b: fn(Size) -> Ratio,
+) {
+  require every crossing in crossings {
+    sum(crossing.flow) == a(crossing.flow).plus(b(crossing.flow))
+  }
+
+  claim total(crossings, sum) == total(crossings, a).plus(total(crossings, b))
+
+  ratio.laws_of_zero(ratio.zero())
+  if crossings.last() is some(last) {
+    rest = crossings[..crossings.size - 1]
+    add_up(rest, sum, a, b)
+    part = last.part.value()
+    ratio.products_distribute(part, a(last.flow), b(last.flow))
+    ratio.sums_regroup(
+      total(rest, a),
+      total(rest, b),
+      part.times(a(last.flow)),
+      part.times(b(last.flow)),
+    )
+  }
+}
+
+pub proof fn scale(crossings: [Crossing], amount: fn(Size) -> Ratio, factor: Ratio) {
+  claim total(crossings, flow => amount(flow).times(factor))
+    == total(crossings, amount).times(factor)
+
+  ratio.laws_of_zero(factor)
+  if crossings.last() is some(last) {
+    rest = crossings[..crossings.size - 1]
+    scale(rest, amount, factor)
+    ratio.products_associate(last.part.value(), amount(last.flow), factor)
+    ratio.products_distribute(
+      factor,
+      total(rest, amount),
+      last.part.value().times(amount(last.flow)),
+    )
+  }
+}
