@@ -50,6 +50,41 @@ pub spec fn is_handover(network: Network, link: Int, handover: Handover) -> Bool
   bottleneck_changes and rate_stops_rising
 }
 
+// From `point` up, the link's capacity changes no rate. With any less, it holds some flow to less.
+pub spec fn is_takeover_point(network: Network, link: Int, point: Ratio) -> Bool {
+  every trial: Trial {
+    every ample: Trial {
+      if trial.is_of(network, link)
+          and ample.is_of(network, link)
+          and point.at_most(ample.capacity(link)) {
+        if trial.capacity(link).below(point) {
+          any flow in 0..network.flows.size {
+            trial.is_held_by(flow, link) and trial.rate(flow).below(ample.rate(flow))
+          }
+        } else {
+          every flow in 0..network.flows.size { trial.rate(flow) == ample.rate(flow) }
+        }
+      }
+    }
+  }
+}
+
+// The links that take over are the next bottlenecks of the flows that are handed over last.
+pub spec fn names_successors(takeover: Takeover, all: [Handover]) -> Bool {
+  (every j, later in takeover.links {
+    every i in 0..j { takeover.links[i] < later }
+  })
+    and every link: Size {
+      takeover.links.has(link) == is_next_at(all, takeover.capacity.value(), link)
+    }
+}
+
+spec fn is_next_at(all: [Handover], capacity: Ratio, link: Size) -> Bool {
+  any handover in all {
+    handover.capacity.value() == capacity and handover.next_bottlenecks.has(link)
+  }
+}
+
 // There's one for each flow that crosses the link, by rising capacity.
 pub spec fn are_in_turn(link: Link, all: [Handover]) -> Bool {
   (every crossing in link.crossings { all.any(handover => handover.flow == crossing.flow) })
@@ -58,6 +93,10 @@ pub spec fn are_in_turn(link: Link, all: [Handover]) -> Bool {
         all[i].flow != later.flow and all[i].capacity.value().at_most(later.capacity.value())
       }
     }
+}
+
+pub spec fn last_capacity(all: [Handover]) -> Ratio {
+  if all.last() is some(last) { last.capacity.value() } else { ratio.zero() }
 }
 
 // Fails if the guarantees overload another link.
@@ -69,6 +108,8 @@ pub fn handovers(network: Network, link: Size) -> List<Handover> {
   claim if succeeds {
     every handover in result { is_handover(network, link, handover) }
   }
+
+  claim if succeeds { is_takeover_point(network, link, last_capacity(result)) }
 
   ample = network.with_capacity(link, never_full(network, network.links[link]))
   fair = allocation.allocate(ample)
@@ -85,6 +126,7 @@ pub fn handovers(network: Network, link: Size) -> List<Handover> {
     reading_is_right(network, link, unlimited, handover)
   }
 
+  proof last_handover_is_takeover(network, link, found)
   found
 }
 
@@ -173,9 +215,18 @@ fn by_rising_level(link: Link, levels: [Fraction]) -> List<Size> {
 
 // Returns none if no flow crosses the link.
 pub fn last_of(all: [Handover]) -> Takeover? {
+  claim (result is none) == all.is_empty()
+  claim if result is some(takeover) {
+    takeover.capacity.value() == last_capacity(all) and names_successors(takeover, all)
+  }
+
   capacity = (try all.last()).capacity
   var links = Set<Size>()
-  for handover in all {
+  for at, handover in all {
+    invariant every link: Size {
+      links.has(link) == is_next_at(all[..at], capacity.value(), link)
+    }
+
     if handover.capacity == capacity { links.extend(handover.next_bottlenecks) }
   }
 

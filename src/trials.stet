@@ -185,3 +185,22 @@ pub proof fn only_the_link_differs(network: Network, link: Int, a: Trial, b: Tri
   prove a.capacity(at).below(load(network.links[at].crossings, b.fair.rates))
   prove a.capacity(at).below(b.capacity(at))
 }
+
+// If the link's own flows get the same in both trials, so does every flow.
+pub proof fn changes_start_on_the_link(network: Network, link: Int, a: Trial, b: Trial) {
+  require a.is_of(network, link), b.is_of(network, link)
+  require every crossing in network.links[link].crossings {
+    a.rate(crossing.flow) == b.rate(crossing.flow)
+  }
+
+  claim every flow in 0..network.flows.size { a.rate(flow) == b.rate(flow) }
+
+  if first_to_differ(a, b, network.flows.size) is some(first) {
+    rates_follow_levels(network, link, a, b, first)
+    if a.level(first).below(b.level(first)) {
+      only_the_link_differs(network, link, a, b, first)
+    } else {
+      only_the_link_differs(network, link, b, a, first)
+    }
+  }
+}

@@ -3,6 +3,7 @@ import ./allocation { Allocation, Overloaded, allocate, is_fair }
 import ./fraction { Fraction }
 import ./loads { Overload }
 import ./network { Network }
+import ./ratio
 import ./takeover { Handover, Takeover }
 
 // A link that can't carry its guarantees has no rates today, and the upgrade may be the cure.
@@ -19,6 +20,24 @@ pub data Study {
 }
 
 pub type Effect = gains(Fraction) | loses(Fraction) | unchanged
+
+// `all` has the right handover for each flow on the link, and the study's are taken from those.
+pub spec fn draws_on(study: Study, network: Network, all: [Handover]) -> Bool {
+  link = network.links.get(study.link) else return false
+  all_are_right = takeover.are_in_turn(link, all)
+    and every handover in all { takeover.is_handover(network, study.link, handover) }
+  listed = all.filter(handover => is_above_either(handover, link.capacity, study.capacity))
+  all_are_right
+    and identical(study.handovers, listed)
+    and if study.takeover is some(last) {
+      last.capacity.value() == takeover.last_capacity(all) and takeover.names_successors(last, all)
+    }
+}
+
+spec fn is_above_either(handover: Handover, current: Fraction, proposed: Fraction) -> Bool {
+  current.value().below(handover.capacity.value())
+    or proposed.value().below(handover.capacity.value())
+}
 
 // Fails if the guarantees would overload a link after the upgrade.
 pub fn study(network: Network, link: Size, capacity: Fraction) -> Study {
@@ -38,11 +57,24 @@ pub fn study(network: Network, link: Size, capacity: Fraction) -> Study {
     }
   }
 
+  claim if succeeds {
+    (result.takeover is none) == network.links[link].crossings.is_empty()
+      and takeover.is_takeover_point(
+        network,
+        link,
+        if result.takeover is some(last) { last.capacity.value() } else { ratio.zero() },
+      )
+  }
+
+  claim if succeeds {
+    any all: List<Handover> { draws_on(result, network, all) }
+  }
+
   after = allocate(network.with_capacity(link, capacity))
   before = Today.fair(allocate(network)) catch e { Today.overloaded(e.links) }
   handovers = takeover.handovers(network, link)
   current = network.links[link].capacity
-  Study {
+  found = Study {
     link,
     capacity,
     before,
@@ -52,6 +84,13 @@ pub fn study(network: Network, link: Size, capacity: Fraction) -> Study {
     ),
     takeover: takeover.last_of(handovers),
   }
+
+  prove identical(
+    found.handovers,
+    handovers.filter(handover => is_above_either(handover, current, capacity)),
+  )
+  prove draws_on(found, network, handovers)
+  found
 }
 
 pub fn effect(before: Fraction, after: Fraction) -> Effect {

@@ -154,6 +154,27 @@ proof fn same_bottlenecks(network: Network, link: Int, unlimited: Trial, trial: 
   same_members_sorted(now, then, (a, b) => a < b)
 }
 
+proof fn last_handover_is_takeover(network: Network, link: Int, all: [Handover]) {
+  require 0 <= link < network.links.size, are_in_turn(network.links[link], all)
+  require every handover in all { is_handover(network, link, handover) }
+  claim is_takeover_point(network, link, last_capacity(all))
+
+  point = last_capacity(all)
+  prove every handover in all { handover.capacity.value().at_most(point) }
+  prove every trial: Trial {
+    every ample: Trial {
+      if trial.is_of(network, link)
+          and ample.is_of(network, link)
+          and point.at_most(trial.capacity(link))
+          and point.at_most(ample.capacity(link)) {
+        every flow in 0..network.flows.size { trial.rate(flow) == ample.rate(flow) }
+      }
+    }
+  } by {
+    trials.changes_start_on_the_link(network, link, trial, ample)
+  }
+}
+
 // The rest shows that the running sums in `read_handovers` follow the unlimited link's load.
 
 spec fn is_stopping_order(link: Link, levels: [Fraction], order: [Size]) -> Bool {
