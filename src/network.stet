@@ -2,8 +2,16 @@
 import ./fraction { Fraction, Positive }
 import ./ratio { Ratio }
 
-pub data Flow { name: Text, weight: Positive, minimum: Fraction, demand: Fraction }
-  where not demand.is_below(minimum)
+// This fraction of a flow's rate goes over each of the links, as often as the link is listed.
+pub data Path { fraction: Fraction, links: List<Size> }
+
+pub data Flow {
+  name: Text,
+  weight: Positive,
+  minimum: Fraction,
+  demand: Fraction,
+  paths: List<Path> = [],
+} where not demand.is_below(minimum)
 
 // `part` of this flow's rate goes over the link. A flow has a Crossing for each of its paths that
 // uses the link, so it may have several.
@@ -11,10 +19,45 @@ pub data Crossing { flow: Size, part: Positive }
 
 pub data Link { name: Text, capacity: Fraction, crossings: List<Crossing> = [] }
 
-pub data Network { links: List<Link>, flows: List<Flow> }
+pub type Network { pub readonly links: List<Link>, pub readonly flows: List<Flow> }
   where every link in links {
     every crossing in link.crossings { crossing.flow < flows.size }
   }
+  // A flow's paths carry all of its traffic.
+  claim every flow in @flows { sum_of_fractions(flow.paths) == ratio.one() }
+  // A link's crossings are just what the paths put on it.
+  claim every at, link in @links {
+    every position, flow in @flows {
+      crossing_part(link.crossings, position) == part_on(flow.paths, at)
+    }
+  }
+
+pub spec fn sum_of_fractions(paths: [Path]) -> Ratio {
+  last = paths.last() else return ratio.zero()
+  sum_of_fractions(paths[..paths.size - 1]).plus(last.fraction.value())
+}
+
+// The part of a flow's rate that its paths send over a link.
+pub spec fn part_on(paths: [Path], link: Int) -> Ratio {
+  last = paths.last() else return ratio.zero()
+  part_on(paths[..paths.size - 1], link).plus(times_listed(last.fraction, last.links, link))
+}
+
+// The fraction, once for each time that the link is in the list.
+pub spec fn times_listed(fraction: Fraction, links: [Size], link: Int) -> Ratio {
+  claim if fraction.value() == ratio.zero() { result == ratio.zero() }
+
+  last = links.last() else return ratio.zero()
+  before = times_listed(fraction, links[..links.size - 1], link)
+  if last == link { before.plus(fraction.value()) } else { before }
+}
+
+// The part of a flow's rate that these crossings account for.
+pub spec fn crossing_part(crossings: [Crossing], flow: Int) -> Ratio {
+  last = crossings.last() else return ratio.zero()
+  before = crossing_part(crossings[..crossings.size - 1], flow)
+  if last.flow == flow { before.plus(last.part.value()) } else { before }
+}
 
 pub spec fn crosses(flow: Int, crossings: [Crossing]) -> Bool {
   crossings.any(crossing => crossing.flow == flow)
@@ -36,6 +79,92 @@ pub fn Flow.rate_at(self, level: Fraction) -> Fraction {
   claim result.value() == @rate_at_level(level.value())
 
   @minimum.plus(@weight.times(level))
+}
+
+// Works out each link's crossings from the flows' paths.
+pub fn Network.new(take links: List<Link>, take flows: List<Flow>) -> Network {
+  proved require every link in links { link.crossings.is_empty() }
+  proved require every flow in flows { sum_of_fractions(flow.paths) == ratio.one() }
+  claim identical(result.flows, flows) and are_same_links(result.links, old links)
+
+  for position, flow in flows {
+    invariant are_same_links(links, old links) and are_crossed_by_first(links, position)
+    invariant every at, link in links {
+      every other, each_flow in flows {
+        crossing_part(link.crossings, other)
+          == if other < position { part_on(each_flow.paths, at) } else { ratio.zero() }
+      }
+    }
+
+    add_paths(edit links, position, flow.paths)
+  }
+
+  Network { links, flows }
+}
+
+// Only their crossings may differ.
+pub spec fn are_same_links(a: [Link], b: [Link]) -> Bool {
+  a.size == b.size and every at, link in a {
+    link.name == b[at].name and identical(link.capacity, b[at].capacity)
+  }
+}
+
+spec fn are_crossed_by_first(links: [Link], flow_count: Int) -> Bool {
+  every link in links {
+    every crossing in link.crossings { crossing.flow < flow_count }
+  }
+}
+
+// The two lists' crossings differ only for this flow, which is the last to have any.
+spec fn differ_only_for(flow: Int, now: [Link], before: [Link]) -> Bool {
+  are_same_links(now, before) and are_crossed_by_first(now, flow + 1) and every at, link in now {
+    every other: Size {
+      other == flow
+        or crossing_part(link.crossings, other) == crossing_part(before[at].crossings, other)
+    }
+  }
+}
+
+fn add_paths(edit links: List<Link>, flow: Size, paths: [Path]) {
+  proved require are_crossed_by_first(links, flow + 1)
+  proved require every link in links { crossing_part(link.crossings, flow) == ratio.zero() }
+  claim differ_only_for(flow, links, old links)
+  claim every at, link in links { crossing_part(link.crossings, flow) == part_on(paths, at) }
+
+  for done, path in paths {
+    invariant differ_only_for(flow, links, old links)
+    invariant every at, link in links {
+      crossing_part(link.crossings, flow) == part_on(paths[..done], at)
+    }
+
+    add_path(edit links, flow, path)
+  }
+}
+
+fn add_path(edit links: List<Link>, flow: Size, path: Path) {
+  proved require are_crossed_by_first(links, flow + 1)
+  claim differ_only_for(flow, links, old links)
+  claim every at, link in links {
+    crossing_part(link.crossings, flow) == crossing_part((old links)[at].crossings, flow)
+      .plus(times_listed(path.fraction, path.links, at))
+  }
+
+  part = Positive.of(copy path.fraction) else return
+  for done, listed in path.links {
+    invariant differ_only_for(flow, links, old links)
+    invariant every at, link in links {
+      crossing_part(link.crossings, flow) == crossing_part((old links)[at].crossings, flow)
+        .plus(times_listed(path.fraction, path.links[..done], at))
+    }
+
+    links[listed].crossings.push(Crossing { flow, part })
+
+    proof ratio.sums_associate(
+      crossing_part((old links)[listed].crossings, flow),
+      times_listed(path.fraction, path.links[..done], listed),
+      path.fraction.value(),
+    )
+  }
 }
 
 pub fn Network.with_capacity(self, link: Size, capacity: Fraction) -> Network {

@@ -1,6 +1,7 @@
 // Reads a network file, whose format README.md describes.
 import ./fraction { Fraction, Positive }
-import ./network { Crossing, Flow, Link, Network }
+import ./network { Flow, Link, Network, Path, sum_of_fractions }
+import ./ratio
 
 pub data InvalidLine { number: Int, problem: Text }
 
@@ -12,38 +13,66 @@ type FlowLines { heading: Line, paths: List<Line> = [] }
 
 type FlowOption = weight | minimum | demand
 
+// The links, and the lines that are still to be read for each flow.
+type Outline {
+  links: List<Link> = [],
+  positions: Map<Text, Size> = Map(),  // of each link, by its name
+  flows: List<FlowLines> = [],
+}
+
 pub fn parse(text: Str) -> Network {
-  var links = Map<Text, Link>(), flow_lines = List<FlowLines>()
-  for index, raw in text.lines() {
-    line = split_line(index + 1, raw) else continue
+  var lines = List<Line>()
+  for index, raw in text.lines() { lines.push(split_line(index + 1, raw) else continue) }
+
+  // Flows are read last, so that a path may use a link that is declared below it.
+  outline = read_outline(lines)
+  flows = read_flows(outline)
+  Network.new(outline.links, flows)
+}
+
+fn read_outline(take lines: List<Line>) -> Outline {
+  claim if succeeds {
+    every link in result.links { link.crossings.is_empty() }
+  }
+
+  var outline = Outline {}
+  for line in take lines {
     match line.keyword {
       "link" => {
         link = parse_link(line)
-        if links.has(link.name) {
+        if outline.positions.has(link.name) {
           fail line.invalid("there is already a link named {link.name}")
         }
 
-        links[link.name] = link
+        outline.positions[link.name] = outline.links.size
+        outline.links.push(link)
       }
-      "flow" => flow_lines.push(FlowLines { heading: line })
+      "flow" => outline.flows.push(FlowLines { heading: line })
       "path" => {
-        if flow_lines.is_empty() { fail line.invalid("a path has to come after its flow") }
-        flow_lines[flow_lines.size - 1].paths.push(line)
+        if outline.flows.is_empty() { fail line.invalid("a path has to come after its flow") }
+        outline.flows[outline.flows.size - 1].paths.push(line)
       }
       else => fail line.invalid("expected link, flow or path, but found {line.keyword}")
     }
   }
 
-  // Flows are read last, so that a path may use a link that is declared below it.
+  outline
+}
+
+fn read_flows(outline: Outline) -> List<Flow> {
+  claim if succeeds {
+    every flow in result { sum_of_fractions(flow.paths) == ratio.one() }
+  }
+
   var flows = List<Flow>(), names = Set<Text>()
-  for position, lines in flow_lines {
-    flow = parse_flow(lines.heading)
+  for lines in outline.flows {
+    var flow = parse_flow(lines.heading)
     if names.has(flow.name) {
       fail lines.heading.invalid("there is already a flow named {flow.name}")
     }
 
-    var total = Fraction.zero()
-    for path in lines.paths { total = total.plus(add_path(edit links, position, path)) }
+    flow.paths = lines.paths.map(line => parse_path(line, outline.positions))
+    total = add_fractions(flow.paths)
     if total != Fraction.whole(1) {
       fail lines.heading.invalid("the paths of {flow.name} add up to {total}, and not to 1")
     }
@@ -52,7 +81,20 @@ pub fn parse(text: Str) -> Network {
     flows.push(flow)
   }
 
-  Network { links: links.values(), flows }
+  flows
+}
+
+fn add_fractions(paths: [Path]) -> Fraction {
+  claim result.value() == sum_of_fractions(paths)
+
+  var total = Fraction.zero()
+  for at, path in paths {
+    invariant total.value() == sum_of_fractions(paths[..at])
+
+    total = total.plus(path.fraction)
+  }
+
+  total
 }
 
 fn split_line(number: Int, text: Str) -> Line? {
@@ -93,17 +135,15 @@ fn parse_flow(line: Line) -> Flow {
   Flow { name, weight, minimum, demand }
 }
 
-// Records the flow on each link of the path, and returns the part of its traffic that goes that
-// way.
-fn add_path(edit links: Map<Text, Link>, flow: Size, line: Line) -> Fraction {
+fn parse_path(line: Line, positions: Map<Text, Size>) -> Path {
   if line.words.size < 2 { fail line.invalid("expected path FRACTION LINK...") }
   fraction = line.quantity(line.words[0])
+  var links = List<Size>()
   for name in line.words[1..] {
-    edit link = links.get(name) else fail line.invalid("there is no link named {name}")
-    if Positive.of(copy fraction) is some(part) { link.crossings.push(Crossing { flow, part }) }
+    links.push(positions.get(name) else fail line.invalid("there is no link named {name}"))
   }
 
-  fraction
+  Path { fraction, links }
 }
 
 fn Line.quantity(self, word: Str) -> Fraction {

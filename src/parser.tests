@@ -1,3 +1,5 @@
+import ./network { Crossing }
+
 fn number(text: Str) -> Fraction { Fraction.read(text) else panic("a test's number is valid") }
 
 fn complaint(text: Str) -> Text {
@@ -19,18 +21,38 @@ test "a network is read, whatever the order of its links and options" {
     link core#1 7/2
     """
 
-  video = Flow { name: "video", weight: number("2"), minimum: number("1/2"), demand: number("8") }
-  mail = Flow { name: "mail", weight: number("1"), minimum: number("0"), demand: number("1") }
+  video = Flow {
+    name: "video",
+    weight: number("2"),
+    minimum: number("1/2"),
+    demand: number("8"),
+    paths: [
+      Path { fraction: number("1/3"), links: [0, 1] },
+      Path { fraction: number("2/3"), links: [1] },
+    ],
+  }
+
+  mail = Flow {
+    name: "mail",
+    weight: number("1"),
+    minimum: number("0"),
+    demand: number("1"),
+    paths: [Path { fraction: number("1"), links: [0] }, Path { fraction: number("0"), links: [1] }],
+  }
+
   third = Crossing { flow: 0, part: number("1/3") }
   rest = Crossing { flow: 0, part: number("2/3") }
   all_mail = Crossing { flow: 1, part: number("1") }
   north = Link { name: "north", capacity: number("10"), crossings: [third, all_mail] }
   core = Link { name: "core#1", capacity: number("3.5"), crossings: [third, rest] }
-  expect parse(text) == Network { links: [north, core], flows: [video, mail] }
+  expect parse(text).links == [north, core]
+  expect parse(text).flows == [video, mail]
   expect parse("\u{feff}" + text.replace("\n", "\r\n")) == parse(text)
 }
 
-test "an empty file is an empty network" { expect parse("") == Network { links: [], flows: [] } }
+test "an empty file is an empty network" {
+  expect parse("").links.is_empty() and parse("").flows.is_empty()
+}
 
 test "a mistake in a link is reported with its line" {
   expect complaint("\nlnk a 1") == "2: expected link, flow or path, but found lnk"

@@ -17,6 +17,8 @@ pub spec fn of(top: Int, bottom: Int) -> Ratio {
 
 pub spec fn zero() -> Ratio { of(0, 1) }
 
+pub spec fn one() -> Ratio { of(1, 1) }
+
 pub spec fn Ratio.plus(self, other: Ratio) -> Ratio {
   opaque
   of(@top * other.bottom + other.top * @bottom, @bottom * other.bottom)
@@ -114,6 +116,13 @@ proof fn zero_is_least(a: Ratio) {
 
 // The laws of arithmetic.
 
+proof fn adding_zero(a: Ratio) {
+  about a.plus(zero())
+  claim a.plus(zero()) == a
+
+  sum_of(a.top, a.bottom, 0, 1)
+}
+
 pub proof fn laws_of_zero(a: Ratio) {
   claim a.plus(zero()) == a and zero().plus(a) == a
   claim a.times(zero()) == zero() and zero().times(a) == zero()
@@ -121,6 +130,14 @@ pub proof fn laws_of_zero(a: Ratio) {
   sum_of(a.top, a.bottom, 0, 1)
   product_of(a.top, a.bottom, 0, 1)
   equality_of(0, a.bottom, 0, 1)
+}
+
+pub proof fn laws_of_one(a: Ratio) {
+  claim a.times(one()) == a and one().times(a) == a
+  claim one() != zero()
+
+  product_of(a.top, a.bottom, 1, 1)
+  product_of(1, 1, a.top, a.bottom)
 }
 
 pub proof fn adding_keeps_order(a: Ratio, b: Ratio, added: Ratio) {

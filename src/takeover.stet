@@ -240,8 +240,8 @@ fn never_full(network: Network, link: Link) -> Fraction {
 
   demands = network.flows.map(flow => flow.demand)
   most = loads.carried(link, demands)
-  proof ratio.equality_of(1, 1, 0, 1)
-  proof ratio.adding_never_lowers(most.value(), ratio.of(1, 1))
+  proof ratio.laws_of_one(most.value())
+  proof ratio.adding_never_lowers(most.value(), ratio.one())
   proof loads.load_rises_with_rates(
     link.crossings,
     network.flows.map(flow => flow.minimum),
