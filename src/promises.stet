@@ -5,7 +5,31 @@ import ./fraction { Fraction }
 import ./loads { load }
 import ./network { Network }
 import ./ratio
+import ./traffic
 import ./trials { Trial }
+
+pub proof fn paths_overfill_no_link(network: Network, fair: Allocation, link: Size) {
+  require is_fair(network, fair), link < network.links.size
+
+  sent = traffic.on_link(network.flows, link, fair.rates)
+  claim sent.at_most(network.links[link].capacity.value()) and sent == fair.loads[link].value()
+
+  traffic.load_is_what_paths_send(network, link, fair.rates)
+}
+
+pub proof fn a_bottleneck_is_a_full_link_on_a_path(
+  network: Network,
+  fair: Allocation,
+  flow: Size,
+  link: Size,
+) {
+  require is_fair(network, fair), flow < network.flows.size, fair.bottlenecks[flow].has(link)
+  claim traffic.uses_link(network.flows[flow].paths, link)
+  claim traffic.on_link(network.flows, link, fair.rates) == network.links[link].capacity.value()
+
+  traffic.crossing_is_using(network, link, flow)
+  traffic.load_is_what_paths_send(network, link, fair.rates)
+}
 
 pub proof fn no_guarantee_is_cut(network: Network, fair: Allocation, flow: Size) {
   require is_fair(network, fair), flow < network.flows.size
