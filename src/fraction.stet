@@ -105,13 +105,47 @@ Fraction is Shown {
   }
 }
 
-// Reads 10, 2.5 or 10/3.
+// The number that a word such as 10, 2.5 or 10/3 stands for.
+pub spec fn written(word: [u8]) -> Ratio? {
+  opaque
+  if word.cut('/') is (top, some(bottom)) {
+    return quotient_value(try number_in(top), try number_in(bottom))
+  }
+
+  if word.cut('.') is (units, some(places)) {
+    return decimal_value(try number_in(units), try number_in(places), places.size)
+  }
+
+  quotient_value(try number_in(word), 1)
+}
+
+spec fn number_in(word: [u8]) -> Int? {
+  if word.size > 0 and word.all(byte => '0' <= byte <= '9') {
+    value_of_digits(word, 10)
+  } else {
+    none
+  }
+}
+
+spec fn decimal_value(units: Int, places: Int, count: Int) -> Ratio? {
+  opaque
+
+  require count >= 0
+
+  quotient_value(units * big.power(10, count) + places, big.power(10, count))
+}
+
+spec fn quotient_value(top: Int, bottom: Int) -> Ratio? {
+  if top >= 0 and bottom > 0 { ratio.of(top, bottom) } else { none }
+}
+
 pub Fraction is FromText {
   fn read(text: Str) -> Fraction? {
+    claim result?.value() == written(text)
+
     if text.cut('/') is (top, some(bottom)) { return quotient(try digits(top), try digits(bottom)) }
     if text.cut('.') is (units, some(places)) {
-      scale = Nat.from_u64(10).pow(places.size)
-      return quotient((try digits(units)).mul(scale).add(try digits(places)), scale)
+      return with_places(try digits(units), try digits(places), places.size)
     }
 
     quotient(try digits(text), Nat.from_u64(1))
@@ -120,22 +154,50 @@ pub Fraction is FromText {
 
 // Returns a short decimal for people to read. It begins with ~ if it had to be rounded.
 pub fn Fraction.decimal(self) -> Text {
+  rounded = @rounded()
+  padded = rounded.thousandths.decimal().pad_start(decimal_places + 1, '0')
+  point = padded.size - decimal_places
+  number = "{padded[..point]}.{padded[point..]}"
+  if rounded.is_exact { number } else { "~{number}" }
+}
+
+data Rounded { thousandths: Nat, is_exact: Bool }
+
+fn Fraction.rounded(self) -> Rounded {
+  // The error is in thousandths, times the denominator. It's at most a half, and a half rounds up.
+  spec error = result.thousandths.value() * @bottom.value() - 1000 * @top.value()
+  claim -@bottom.value() < 2 * error <= @bottom.value()
+  claim result.is_exact == (error == 0)
+
   scaled = @top.mul(Nat.from_u64(10).pow(decimal_places))
   division = scaled.div_rem(@bottom) else panic("a denominator isn't zero")
   rounds_up = division.remainder.shl(1).compare(@bottom) >= 0
-  rounded = if rounds_up { division.quotient.add(Nat.from_u64(1)) } else { division.quotient }
-
-  padded = rounded.decimal().pad_start(decimal_places + 1, '0')
-  point = padded.size - decimal_places
-  number = "{padded[..point]}.{padded[point..]}"
-  if division.remainder.is_zero() { number } else { "~{number}" }
+  Rounded {
+    thousandths: if rounds_up { division.quotient.add(Nat.from_u64(1)) } else { division.quotient },
+    is_exact: division.remainder.is_zero(),
+  }
 }
 
-fn digits(text: Str) -> Nat? { Nat.parse_decimal(text, system.no_limit) }
+fn digits(text: Str) -> Nat? {
+  claim result?.value() == number_in(text)
+
+  Nat.parse_decimal(text, system.no_limit)
+}
+
+// `places` is the number that the `count` digits after the point spell.
+fn with_places(units: Nat, places: Nat, count: Size) -> Fraction? {
+  claim result?.value() == decimal_value(units.value(), places.value(), count)
+
+  scale = Nat.from_u64(10).pow(count)
+  quotient(units.mul(scale).add(places), scale)
+}
 
 fn quotient(top: Nat, bottom: Nat) -> Fraction? {
+  claim result?.value() == quotient_value(top.value(), bottom.value())
+
   if bottom.is_zero() { return none }
   reduced = factor(top, bottom)
+  proof ratio.equality_of(reduced.left.value(), reduced.right.value(), top.value(), bottom.value())
   Fraction { top: reduced.left, bottom: reduced.right }
 }
 
