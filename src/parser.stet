@@ -1,7 +1,9 @@
 // Reads a network file, whose format README.md describes.
+part meaning
+
 import ./fraction { Fraction, Positive }
 import ./network { Flow, Link, Network, Path, sum_of_fractions }
-import ./ratio
+import ./ratio { Ratio }
 
 pub data InvalidLine { number: Int, problem: Text }
 
@@ -21,13 +23,26 @@ type Outline {
 }
 
 pub fn parse(text: Str) -> Network {
-  var lines = List<Line>()
-  for index, raw in text.lines() { lines.push(split_line(index + 1, raw) else continue) }
+  claim if succeeds and split_lines(text) returns lines {
+    describes(lines, result.links, result.flows)
+  }
 
   // Flows are read last, so that a path may use a link that is declared below it.
-  outline = read_outline(lines)
+  outline = read_outline(split_lines(text))
   flows = read_flows(outline)
   Network.new(outline.links, flows)
+}
+
+spec fn is_index(positions: Map<Text, Size>, links: [Link]) -> Bool {
+  (every name, at in positions { at < links.size and links[at].name == name })
+    and every link in links { positions.has(link.name) }
+}
+
+spec fn are_grouped(lines: [Line], flows: [FlowLines]) -> Bool {
+  headings = starting_with("flow", lines)
+  flows.size == headings.size and every at, flow in flows {
+    identical(flow.heading, headings[at]) and identical(flow.paths[..], paths_below(lines, at))
+  }
 }
 
 fn read_outline(take lines: List<Line>) -> Outline {
@@ -35,8 +50,18 @@ fn read_outline(take lines: List<Line>) -> Outline {
     every link in result.links { link.crossings.is_empty() }
   }
 
+  claim if succeeds { are_declared(starting_with("link", old lines), result.links) }
+  claim if succeeds {
+    is_index(result.positions, result.links) and are_grouped(old lines, result.flows)
+  }
+
   var outline = Outline {}
-  for line in take lines {
+  for at, line in take lines {
+    invariant every link in outline.links { link.crossings.is_empty() }
+    invariant are_declared(starting_with("link", (old lines)[..at]), outline.links)
+    invariant is_index(outline.positions, outline.links)
+    invariant are_grouped((old lines)[..at], outline.flows)
+
     match line.keyword {
       "link" => {
         link = parse_link(line)
@@ -60,8 +85,15 @@ fn read_outline(take lines: List<Line>) -> Outline {
 }
 
 fn read_flows(outline: Outline) -> List<Flow> {
+  proved require is_index(outline.positions, outline.links)
   claim if succeeds {
     every flow in result { sum_of_fractions(flow.paths) == ratio.one() }
+  }
+
+  claim if succeeds {
+    result.size == outline.flows.size and every at, lines in outline.flows {
+      is_flow(lines.heading, lines.paths, result[at], outline.links)
+    }
   }
 
   var flows = List<Flow>(), names = Set<Text>()
@@ -71,7 +103,7 @@ fn read_flows(outline: Outline) -> List<Flow> {
       fail lines.heading.invalid("there is already a flow named {flow.name}")
     }
 
-    flow.paths = lines.paths.map(line => parse_path(line, outline.positions))
+    flow.paths = parse_paths(lines.paths, outline)
     total = add_fractions(flow.paths)
     if total != Fraction.whole(1) {
       fail lines.heading.invalid("the paths of {flow.name} add up to {total}, and not to 1")
@@ -82,6 +114,18 @@ fn read_flows(outline: Outline) -> List<Flow> {
   }
 
   flows
+}
+
+fn parse_paths(lines: [Line], outline: Outline) -> List<Path> {
+  proved require is_index(outline.positions, outline.links)
+  claim if succeeds {
+    result.size == lines.size
+      and every at, path in result { is_path(lines[at], path, outline.links) }
+  }
+
+  var paths = List<Path>()
+  for line in lines { paths.push(parse_path(line, outline)) }
+  paths
 }
 
 fn add_fractions(paths: [Path]) -> Fraction {
@@ -97,6 +141,12 @@ fn add_fractions(paths: [Path]) -> Fraction {
   total
 }
 
+fn split_lines(text: Str) -> List<Line> {
+  var lines = List<Line>()
+  for index, raw in text.lines() { lines.push(split_line(index + 1, raw) else continue) }
+  lines
+}
+
 fn split_line(number: Int, text: Str) -> Line? {
   var words = text.words().list()
   if words.find_where(word => word.starts_with("#")) is some(comment) { words.truncate(comment) }
@@ -106,18 +156,27 @@ fn split_line(number: Int, text: Str) -> Line? {
 }
 
 fn parse_link(line: Line) -> Link {
+  claim if succeeds { is_link(line, result) and result.crossings.is_empty() }
+
   [name, capacity] = line.words else fail line.invalid("expected link NAME CAPACITY")
   Link { name: line.new_name(name), capacity: line.quantity(capacity) }
 }
 
 fn parse_flow(line: Line) -> Flow {
+  claim if succeeds { is_heading(line, result) }
+
   if line.words.size % 2 == 0 {
     fail line.invalid("expected flow NAME [weight NUMBER] [minimum NUMBER] demand NUMBER")
   }
 
   name = line.new_name(line.words[0])
   var given = Map<FlowOption, Fraction>()
-  for pair in line.words[1..].chunks(2) {
+  for done in 0..line.words.size / 2 {
+    invariant given.get(:weight)?.value() == option_value(line.words[..2 * done + 1], "weight")
+    invariant given.get(:minimum)?.value() == option_value(line.words[..2 * done + 1], "minimum")
+    invariant given.get(:demand)?.value() == option_value(line.words[..2 * done + 1], "demand")
+
+    pair = line.words[2 * done + 1..2 * done + 3]
     option = FlowOption.from_name(pair[0])
       else fail line.invalid("expected weight, minimum or demand, but found {pair[0]}")
     if given.has(option) { fail line.invalid("{option.name} is given twice") }
@@ -135,18 +194,23 @@ fn parse_flow(line: Line) -> Flow {
   Flow { name, weight, minimum, demand }
 }
 
-fn parse_path(line: Line, positions: Map<Text, Size>) -> Path {
+fn parse_path(line: Line, outline: Outline) -> Path {
+  proved require is_index(outline.positions, outline.links)
+  claim if succeeds { is_path(line, result, outline.links) }
+
   if line.words.size < 2 { fail line.invalid("expected path FRACTION LINK...") }
-  fraction = line.quantity(line.words[0])
+  share = line.quantity(line.words[0])
   var links = List<Size>()
   for name in line.words[1..] {
-    links.push(positions.get(name) else fail line.invalid("there is no link named {name}"))
+    links.push(outline.positions.get(name) else fail line.invalid("there is no link named {name}"))
   }
 
-  Path { fraction, links }
+  Path { fraction: share, links }
 }
 
 fn Line.quantity(self, word: Str) -> Fraction {
+  claim if succeeds { fraction.written(word) == result.value() }
+
   Fraction.read(word)
     else fail @invalid("expected a number such as 10, 2.5 or 1/3, but found {word}")
 }
