@@ -185,11 +185,7 @@ fn name_link(edit led: List<List<Size>>, link: Size, flows: [Size]) {
     named == if flows.has(flow) { (old led)[flow] + [link] } else { (old led)[flow] }
   }
 
-  for at, flow in flows {
-    invariant led.size == old led.size and every other, named in led {
-      named == if flows[..at].has(other) { (old led)[other] + [link] } else { (old led)[other] }
-    }
-
+  for flow in flows {
     if led[flow].last() != link { led[flow].push(link) }
   }
 }
@@ -207,7 +203,6 @@ fn leaders(link: Link, levels: [Fraction]) -> List<Size> {
     }
 
     invariant if found.is_empty() { at == 0 and highest.value() == ratio.zero() }
-    invariant every flow in found { flow < levels.size }
     invariant every flow in 0..levels.size {
       found.has(flow) == (crosses(flow, seen) and levels[flow].value() == highest.value())
     }
@@ -225,10 +220,6 @@ fn leaders(link: Link, levels: [Fraction]) -> List<Size> {
     found.has(found[0])
       and crosses(found[0], link.crossings)
       and levels[found[0]].value() == highest.value()
-  }
-
-  prove every flow in 0..levels.size {
-    if leads(flow, link, levels) { levels[flow].value() == highest.value() }
   }
 
   found

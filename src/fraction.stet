@@ -27,7 +27,6 @@ pub fn Fraction.zero() -> Fraction { Fraction.whole(0) }
 pub fn Fraction.is_zero(self) -> Bool {
   claim result == (@value() == ratio.zero())
 
-  proof ratio.equality_of(@top.value(), @bottom.value(), 0, 1)
   @top.is_zero()
 }
 
@@ -75,7 +74,6 @@ pub fn Fraction.minus(self, other: Fraction) -> Fraction? {
   top = try @top.mul(bottoms.right).checked_sub(other.top.mul(bottoms.left))
   rest = over_common_bottom(top, bottoms)
   proof is_sum(self, rest, other)
-  proof ratio.sums_commute(rest.value(), other.value())
   proof ratio.adding_never_lowers(other.value(), rest.value())
   rest
 }
@@ -242,7 +240,6 @@ proof fn textbook_rules(x: Fraction, y: Fraction) {
   claim (x.value() == y.value()) == (a * d == c * b)
 
   ratio.order_of(a, b, c, d)
-  ratio.equality_of(a, b, c, d)
 }
 
 proof fn is_sum(sum: Fraction, x: Fraction, y: Fraction) {

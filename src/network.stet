@@ -88,7 +88,6 @@ pub fn Network.new(take links: List<Link>, take flows: List<Flow>) -> Network {
   claim identical(result.flows, flows) and are_same_links(result.links, old links)
 
   for position, flow in flows {
-    invariant are_same_links(links, old links) and are_crossed_by_first(links, position)
     invariant every at, link in links {
       every other, each_flow in flows {
         crossing_part(link.crossings, other)
@@ -131,14 +130,7 @@ fn add_paths(edit links: List<Link>, flow: Size, paths: [Path]) {
   claim differ_only_for(flow, links, old links)
   claim every at, link in links { crossing_part(link.crossings, flow) == part_on(paths, at) }
 
-  for done, path in paths {
-    invariant differ_only_for(flow, links, old links)
-    invariant every at, link in links {
-      crossing_part(link.crossings, flow) == part_on(paths[..done], at)
-    }
-
-    add_path(edit links, flow, path)
-  }
+  for path in paths { add_path(edit links, flow, path) }
 }
 
 fn add_path(edit links: List<Link>, flow: Size, path: Path) {

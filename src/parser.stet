@@ -57,9 +57,10 @@ fn read_outline(take lines: List<Line>) -> Outline {
 
   var outline = Outline {}
   for at, line in take lines {
-    invariant every link in outline.links { link.crossings.is_empty() }
     invariant are_declared(starting_with("link", (old lines)[..at]), outline.links)
     invariant is_index(outline.positions, outline.links)
+
+    // Each path so far is with the flow above it.
     invariant are_grouped((old lines)[..at], outline.flows)
 
     match line.keyword {

@@ -59,7 +59,6 @@ proof fn lowest_terms_are_unique(a: Int, b: Int, c: Int, d: Int) {
 
   rest = c - a / b * d
   prove rest * b == a % b * d
-  prove 0 <= rest < d
   division_is_unique(c, d, a / b, rest)
   if a % b != 0 { lowest_terms_are_unique(b, a % b, d, c % d) }
 }
@@ -119,15 +118,12 @@ proof fn zero_is_least(a: Ratio) {
 proof fn adding_zero(a: Ratio) {
   about a.plus(zero())
   claim a.plus(zero()) == a
-
-  sum_of(a.top, a.bottom, 0, 1)
 }
 
 pub proof fn laws_of_zero(a: Ratio) {
   claim a.plus(zero()) == a and zero().plus(a) == a
   claim a.times(zero()) == zero() and zero().times(a) == zero()
 
-  sum_of(a.top, a.bottom, 0, 1)
   product_of(a.top, a.bottom, 0, 1)
   equality_of(0, a.bottom, 0, 1)
 }
@@ -135,9 +131,6 @@ pub proof fn laws_of_zero(a: Ratio) {
 pub proof fn laws_of_one(a: Ratio) {
   claim a.times(one()) == a and one().times(a) == a
   claim one() != zero()
-
-  product_of(a.top, a.bottom, 1, 1)
-  product_of(1, 1, a.top, a.bottom)
 }
 
 pub proof fn adding_keeps_order(a: Ratio, b: Ratio, added: Ratio) {
@@ -178,9 +171,7 @@ pub proof fn adding_never_lowers(a: Ratio, added: Ratio) {
   claim a.at_most(a.plus(added))
   claim a.below(a.plus(added)) == (added != zero())
 
-  laws_of_zero(a)
   adding_keeps_order(zero(), added, a)
-  adding_keeps_order(added, zero(), a)
 }
 
 pub proof fn sums_commute(a: Ratio, b: Ratio) { claim a.plus(b) == b.plus(a) }
@@ -195,9 +186,9 @@ pub proof fn sums_associate(a: Ratio, b: Ratio, c: Ratio) {
 pub proof fn sums_regroup(a: Ratio, b: Ratio, c: Ratio, d: Ratio) {
   claim a.plus(b).plus(c.plus(d)) == a.plus(c).plus(b.plus(d))
 
+  // Both sides are a + (b + c + d).
   sums_associate(a, b, c.plus(d))
   sums_associate(b, c, d)
-  sums_commute(b, c)
   sums_associate(c, b, d)
   sums_associate(a, c, b.plus(d))
 }
@@ -220,7 +211,4 @@ pub proof fn products_distribute(a: Ratio, b: Ratio, c: Ratio) {
   product_of(a.top, a.bottom, b.top * c.bottom + c.top * b.bottom, b.bottom * c.bottom)
   sum_of(a.top * b.top, a.bottom * b.bottom, a.top * c.top, a.bottom * c.bottom)
   equality_of(top, bottom, a.bottom * top, a.bottom * bottom)
-  products_commute(a, b)
-  products_commute(a, c)
-  products_commute(a, b.plus(c))
 }

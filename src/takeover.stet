@@ -121,6 +121,8 @@ pub fn handovers(network: Network, link: Size) -> List<Handover> {
     fair.rates,
     network.flows.map(flow => flow.demand),
   )
+
+  // No flow is above its demand, so the link isn't full.
   prove is_unlimited(network, link, unlimited)
   prove every handover in found { is_handover(network, link, handover) } by {
     reading_is_right(network, link, unlimited, handover)

@@ -19,7 +19,6 @@ pub proof fn keep_order(crossings: [Crossing], low: fn(Size) -> Ratio, high: fn(
     keep_order(rest, low, high)
     part = last.part.value()
     ratio.scaling_keeps_order(part, low(last.flow), high(last.flow))
-    ratio.scaling_keeps_order(part, high(last.flow), low(last.flow))
     ratio.sums_keep_order(
       total(rest, low),
       total(rest, high),
@@ -48,7 +47,6 @@ pub proof fn add_up(
 
   claim total(crossings, sum) == total(crossings, a).plus(total(crossings, b))
 
-  ratio.laws_of_zero(ratio.zero())
   if crossings.last() is some(last) {
     rest = crossings[..crossings.size - 1]
     add_up(rest, sum, a, b)
@@ -67,7 +65,6 @@ pub proof fn scale(crossings: [Crossing], amount: fn(Size) -> Ratio, factor: Rat
   claim total(crossings, flow => amount(flow).times(factor))
     == total(crossings, amount).times(factor)
 
-  ratio.laws_of_zero(factor)
   if crossings.last() is some(last) {
     rest = crossings[..crossings.size - 1]
     scale(rest, amount, factor)

@@ -50,14 +50,12 @@ proof fn first_flows_add_up(network: Network, link: Size, rates: [Fraction], cou
     == on_link(network.flows[..count], link, rates)
 
   crossings = network.links[link].crossings
-  ratio.laws_of_zero(ratio.zero())
   if count == 0 {
     no_flows_add_nothing(crossings, rates, count)
   } else {
     last = count - 1
     first_flows_add_up(network, link, rates, last)
     one_flow_adds_its_part(crossings, rates, last)
-    ratio.laws_of_zero(value_at(rates, last))
     totals.add_up(
       crossings,
       flow => rate_if(rates, flow, flow < count),
@@ -82,7 +80,6 @@ proof fn one_flow_adds_its_part(crossings: [Crossing], rates: [Fraction], only: 
     == crossing_part(crossings, only).times(value_at(rates, only))
 
   rate = value_at(rates, only)
-  ratio.laws_of_zero(rate)
   if crossings.last() is some(last) {
     rest = crossings[..crossings.size - 1]
     one_flow_adds_its_part(rest, rates, only)
@@ -108,7 +105,6 @@ proof fn paths_have_a_part(paths: [Path], link: Int) {
     rest = paths[..paths.size - 1]
     paths_have_a_part(rest, link)
     listed_links_have_a_part(last.fraction, last.links, link)
-    ratio.adding_never_lowers(part_on(rest, link), times_listed(last.fraction, last.links, link))
   }
 }
 

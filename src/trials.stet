@@ -118,7 +118,6 @@ pub proof fn load_by_rises(trial: Trial, link: Link, low: Ratio, high: Ratio) {
   } by {
     stops = trial.level(crossing.flow)
     trial.network.flows[crossing.flow].rate_rises(lesser(stops, low), lesser(stops, high))
-    trial.network.flows[crossing.flow].rate_rises(lesser(stops, high), lesser(stops, low))
   }
 
   totals.keep_order(
@@ -148,11 +147,7 @@ pub proof fn bottleneck_fills_in_both(
 
   crossings = network.links[at].crossings
   level = a.level(flow)
-  prove every crossing in crossings {
-    lesser(b.level(crossing.flow), level) == a.level(crossing.flow)
-  }
 
-  prove every crossing in crossings { b.rate_by(crossing.flow, level) == a.rate(crossing.flow) }
   totals.are_equal(
     crossings,
     other => b.rate_by(other, level),
@@ -166,7 +161,6 @@ pub proof fn rates_follow_levels(network: Network, link: Int, a: Trial, b: Trial
   claim (a.rate(flow) == b.rate(flow)) == (a.level(flow) == b.level(flow))
 
   network.flows[flow].rate_rises(a.level(flow), b.level(flow))
-  network.flows[flow].rate_rises(b.level(flow), a.level(flow))
 }
 
 // If `flow` is the first to differ, and stops sooner in `a`, it's the link that stops it.
@@ -177,7 +171,6 @@ pub proof fn only_the_link_differs(network: Network, link: Int, a: Trial, b: Tri
   claim a.capacity(link).below(load(network.links[link].crossings, b.fair.rates))
 
   rates_follow_levels(network, link, a, b, flow)
-  prove a.fair.bottlenecks[flow].size > 0
   at = a.fair.bottlenecks[flow][0]
   bottleneck_fills_in_both(network, link, a, b, flow, at)
   load_by_rises(b, network.links[at], a.level(flow), b.level(flow))

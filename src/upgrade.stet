@@ -89,7 +89,6 @@ pub fn study(network: Network, link: Size, capacity: Fraction) -> Study {
     found.handovers,
     handovers.filter(handover => is_above_either(handover, current, capacity)),
   )
-  prove draws_on(found, network, handovers)
   found
 }
 

@@ -82,7 +82,6 @@ proof fn compare_with_unlimited(
   } else {
     same_load(network, link, unlimited, trial, link)
     trials.load_by_is_at_most_final(unlimited, link, level)
-    prove point.at_most(capacity)
   }
 }
 
@@ -141,6 +140,7 @@ proof fn same_bottlenecks(network: Network, link: Int, unlimited: Trial, trial: 
     trials.bottleneck_fills_in_both(network, link, trial, unlimited, flow, link)
   }
 
+  // The link has room at the flow's level in both, so only other links can be named.
   prove not trial.is_held_by(flow, link) and not unlimited.is_held_by(flow, link)
   (now, then) = (trial.fair.bottlenecks[flow], unlimited.fair.bottlenecks[flow])
   prove every at in now { then.has(at) } by {
@@ -160,7 +160,6 @@ proof fn last_handover_is_takeover(network: Network, link: Int, all: [Handover])
   claim is_takeover_point(network, link, last_capacity(all))
 
   point = last_capacity(all)
-  prove every handover in all { handover.capacity.value().at_most(point) }
   prove every trial: Trial {
     every ample: Trial {
       if trial.is_of(network, link)
@@ -280,8 +279,6 @@ proof fn filling_advances(
       ratio.laws_of_zero(rise)
       ratio.laws_of_zero(trial.rate_by(flow, low))
     } else {
-      prove high.at_most(trial.level(flow))
-      ratio.sums_commute(rise, low)
       ratio.products_distribute(terms.weight.value(), low, rise)
       ratio.sums_associate(
         terms.minimum.value(),
@@ -308,14 +305,6 @@ proof fn flow_stops(network: Network, link: Link, order: [Size], at: Int, rest: 
   claim rest == speed_without(network, link, order[..at + 1])
 
   (flow, before, after) = (order[at], order[..at], order[..at + 1])
-
-  prove every crossing in link.crossings {
-    weight_if(network, crossing.flow, not before.has(crossing.flow))
-      == weight_if(network, crossing.flow, not after.has(crossing.flow))
-        .plus(weight_if(network, crossing.flow, crossing.flow == flow))
-  } by {
-    ratio.laws_of_zero(weight_if(network, crossing.flow, not before.has(crossing.flow)))
-  }
 
   totals.add_up(
     link.crossings,
