@@ -19,7 +19,8 @@ pub data Crossing { flow: Size, part: Positive }
 
 pub data Link { name: Text, capacity: Fraction, crossings: List<Crossing> = [] }
 
-pub type Network { pub readonly links: List<Link>, pub readonly flows: List<Flow> }
+// The flows are shared with the copies that an upgrade makes.
+pub type Network { pub readonly links: List<Link>, pub readonly flows: Frozen<List<Flow>> }
   where every link in links {
     every crossing in link.crossings { crossing.flow < flows.size }
   }
@@ -98,7 +99,7 @@ pub fn Network.new(take links: List<Link>, take flows: List<Flow>) -> Network {
     add_paths(edit links, position, flow.paths)
   }
 
-  Network { links, flows }
+  Network { links, flows: Frozen.of(flows) }
 }
 
 // Only their crossings may differ.

@@ -46,7 +46,7 @@ test "a network is read, whatever the order of its links and options" {
   north = Link { name: "north", capacity: number("10"), crossings: [third, all_mail] }
   core = Link { name: "core#1", capacity: number("3.5"), crossings: [third, rest] }
   expect parse(text).links == [north, core]
-  expect parse(text).flows == [video, mail]
+  expect parse(text).flows[..] == [video, mail]
   expect parse("\u{feff}" + text.replace("\n", "\r\n")) == parse(text)
 }
 
