@@ -5,6 +5,7 @@ import ./fraction { Fraction }
 import ./loads { load }
 import ./network { Network }
 import ./ratio
+import ./takeover
 import ./traffic
 import ./trials { Trial }
 
@@ -100,4 +101,31 @@ pub proof fn fair_rates_are_unique(network: Network, one: Allocation, other: All
       }
     }
   }
+}
+
+// A planner who buys the takeover capacity loses nothing to one who buys more, and couldn't have
+// bought less. This is stated without trials, so that a slip in `Trial.is_of` would show up here.
+pub proof fn the_takeover_capacity_is_worth_buying(
+  network: Network,
+  link: Size,
+  point: Fraction,
+  other: Fraction,
+  at_point: Allocation,
+  at_other: Allocation,
+) {
+  require link < network.links.size, takeover.is_takeover_point(network, link, point.value())
+  require is_fair(network.with_capacity(link, point), at_point)
+  require is_fair(network.with_capacity(link, other), at_other)
+  claim if other.value().below(point.value()) {
+    any flow in 0..network.flows.size {
+      at_other.rates[flow].value().below(at_point.rates[flow].value())
+    }
+  } else {
+    every flow in 0..network.flows.size {
+      at_other.rates[flow].value() == at_point.rates[flow].value()
+    }
+  }
+
+  prove Trial { network: network.with_capacity(link, point), fair: at_point }.is_of(network, link)
+  prove Trial { network: network.with_capacity(link, other), fair: at_other }.is_of(network, link)
 }
