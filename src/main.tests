@@ -195,6 +195,11 @@ test "all that is printed for a busy network matches the model" with scenarios {
   })
 }
 
+test "all that is printed for a network full of ties matches the model" with scenarios {
+  plan = model.random_plan(u64(each(0..15))).with_twins()
+  with_tool(() => expect_as_in_model(plan, 0, plan.capacities[0].times(number(2))))
+}
+
 test "input that can't be used exits with 2" with scenarios {
   with_tool(() => {
     expect run_command("rates x") == refused("\"x\": no such file or folder")

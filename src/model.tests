@@ -105,6 +105,19 @@ pub fn Plan.with_capacity(self, link: Int, capacity: Number) -> Plan {
   Plan { capacities, flows: @flows }
 }
 
+// Gives each link but the first a twin, with the same capacity and paths, so that the two tie.
+pub fn Plan.with_twins(self) -> Plan {
+  offset = @capacities.size - 1
+  var flows = copy @flows
+  for edit flow in flows {
+    for edit path in flow.paths {
+      path.links += path.links.filter(link => link > 0).map(link => link + offset)
+    }
+  }
+
+  Plan { capacities: @capacities + @capacities[1..], flows }
+}
+
 pub fn Plan.flows_on(self, link: Int) -> List<Int> {
   List.filled_by(@flows.size, flow => flow).filter(flow => @flows[flow].part_on(link) != number(0))
 }
