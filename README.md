@@ -77,29 +77,53 @@ A decimal that had to be rounded begins with `~`. Give `-` as the file to read s
 
 ## What's proved, checked and tested
 
-These are about the network as it was read, and the numbers before they are printed.
+The proofs begin at the words of the file's lines, and end at the numbers and lists that go into a
+report. They're about runs that finish, and don't rule out a crash. Rates are *fair* if they keep
+all the rules under "Checked on every run".
 
 **Proved:**
-- Adding, subtracting, multiplying, dividing and comparing fractions gives exact answers. The common
-  divisors that they cancel come from a library, and are checked on every call.
+- A file that is accepted gives a network with just the links, flows and paths that its lines
+  declare, and with the exact numbers written there. Each flow's fractions add up to 1.
+- A link's load is what the flows' paths send over it.
+- Adding, subtracting, multiplying, dividing and comparing fractions gives exact answers, whether or
+  not they're in lowest terms. The common divisors that they cancel come from a library, and are
+  checked on every call.
+- A number is rounded to the nearest thousandth, a half up, and counts as exact only if nothing was
+  lost.
 - A network is refused as overloaded exactly when the guarantees alone exceed a link's capacity,
-  and the links that are listed are exactly those.
+  and the links that are listed are exactly those. The same goes for an upgrade, at the proposed
+  capacity. An overload that the upgrade cures doesn't stop it.
+- No network has two different sets of fair rates.
+- The takeover capacity is enough, and is the least that is. Fair rates are the same at every
+  capacity from there up. In fair rates for any less, the link holds some flow to a lower rate.
+- Each flow on the upgraded link has one handover capacity. Below it, the link is a bottleneck of
+  that flow, which gets less. From there up, the flow's rate doesn't change, and above it, its
+  bottlenecks are exactly the next ones that are given.
+- The handovers that are listed are all those above the lower of today's and the proposed capacity,
+  by rising capacity. The links that take over are the next bottlenecks of the last handovers.
+
+The takeover and the handovers are worked out from one set of rates that passed the check below,
+and from a sort whose order is checked on every call.
 
 **Checked on every run,** by a check that is proved to accept only rates that keep these rules. If
 it ever refused, the command would crash and print no rates.
 - No link carries more than its capacity.
 - Every flow gets at least its minimum, and at most its demand.
-- A flow has a bottleneck exactly when it is short of its demand. Each bottleneck is a link that
-  the flow crosses and that is exactly full.
-- A short flow could only get more at the cost of a flow that gets no more than it does, counting
-  the rate above the minimum per unit of weight.
+- A flow has a bottleneck exactly when it is short of its demand. Its bottlenecks are all the
+  exactly full links that it crosses where no flow gets more than it does, counting the rate above the
+  minimum per unit of weight. Each is named once, in the file's order.
+- A short flow could only get more at the cost of a flow that gets no more than it does, counted in
+  the same way.
 
 **Only tested:**
-- That the solver always finds rates that pass the check, that all tied bottlenecks are named, and
-  the capacities at which other links take over. These are compared with a plain model on generated
-  networks.
-- Reading the file, keeping fractions in lowest terms, rounding, and printing the reports. A script
-  checks the printed rates of 8,000 flows with Python's fractions.
+- That the solver always finds rates that pass the check. It's compared with a plain model on
+  generated networks.
+- Splitting the file into lines and words, accepting every good file, and refusing the other
+  mistakes in one, such as a repeated flow name.
+- That exact numbers are printed in lowest terms.
+- Reading the command line, and turning the results into text and exit codes. All that both commands
+  print is compared with the model on generated networks. A script checks every cell of their tables
+  for 8,000 flows with Python's fractions, and tries the takeover capacity and a hair less.
 
 Exact rates get longer as bottlenecks depend on each other, and that sets the time. On random
 networks, `rates` took 0.3 s for 200 links and 5,000 flows, 3 s for 1,000 and 20,000, and 33 s for
