@@ -110,8 +110,8 @@ it ever refused, the command would crash and print no rates.
 - No link carries more than its capacity.
 - Every flow gets at least its minimum, and at most its demand.
 - A flow has a bottleneck exactly when it is short of its demand. Its bottlenecks are all the
-  exactly full links that it crosses where no flow gets more than it does, counting the rate above the
-  minimum per unit of weight. Each is named once, in the file's order.
+  exactly full links that it crosses where no flow gets more than it does, counting the rate above
+  the minimum per unit of weight. Each is named once, in the file's order.
 - A short flow could only get more at the cost of a flow that gets no more than it does, counted in
   the same way.
 

@@ -124,7 +124,6 @@ pub proof fn laws_of_zero(a: Ratio) {
   claim a.plus(zero()) == a and zero().plus(a) == a
   claim a.times(zero()) == zero() and zero().times(a) == zero()
 
-  product_of(a.top, a.bottom, 0, 1)
   equality_of(0, a.bottom, 0, 1)
 }
 
@@ -190,7 +189,7 @@ pub proof fn sums_regroup(a: Ratio, b: Ratio, c: Ratio, d: Ratio) {
   sums_associate(a, b, c.plus(d))
   sums_associate(b, c, d)
   sums_associate(c, b, d)
-  sums_associate(a, c, b.plus(d))
+  sums_associate(a, c, b.plus(d))  // This ends the chain at the right side.
 }
 
 pub proof fn products_associate(a: Ratio, b: Ratio, c: Ratio) {

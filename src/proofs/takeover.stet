@@ -275,7 +275,6 @@ proof fn filling_advances(
     terms = network.flows[flow]
     prove low.at_most(high)
     if stopped.has(flow) {
-      prove trial.level(flow).at_most(low)
       ratio.laws_of_zero(rise)
       ratio.laws_of_zero(trial.rate_by(flow, low))
     } else {
