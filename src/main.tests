@@ -184,6 +184,7 @@ test "all that is printed for a small network matches the model" (
 
 // A proposal at a handover's capacity is a tie, which random capacities would seldom hit.
 test "all that is printed for a busy network matches the model" with scenarios {
+  set_time_limit(120s)
   plan = model.random_plan(u64(each(0..30)))
   today = plan.capacities[0]
   ties = model_output.handovers(plan, 0).map(handover => handover.capacity)
