@@ -79,6 +79,14 @@ test "every overloaded link is named, and no rates are printed" with scenarios {
   })
 }
 
+test "a guarantee on the line after a comment counts, if that line ends with CR" with scenarios {
+  input = "link a 10\nflow f demand 20\npath 1 a  # note\rflow g minimum 11 demand 20\rpath 1 a\n"
+  stderr = "fairshare: guarantees overload a: they need 11, and it has 10\n"
+  with_tool(() => {
+    expect run_command("rates -", input: input) == CommandResult { exit_code: 1, stderr }
+  })
+}
+
 test "an upgrade shows who gains, who loses and which link takes over" with scenarios {
   expected = """
     Capacity of west: 10 -> 15
