@@ -50,6 +50,55 @@ test "a network is read, whatever the order of its links and options" {
   expect parse("\u{feff}" + text.replace("\n", "\r\n")) == parse(text)
 }
 
+table Ending | text: Str {
+  lf         | "\n"
+  cr_lf      | "\r\n"
+  cr         | "\r"
+}
+
+table Comment | text: Str {
+  absent      | ""
+  remark      | " # a remark"
+  lookalike   | "\t#flow old demand 1 "
+}
+
+data LineStyle { comment: Comment, ending: Ending }
+
+const declarations: [Str; 6] = [
+  "link a 10",
+  "flow f demand 20",
+  "path 1 a",
+  "flow g minimum 11 demand 20",
+  "path 1 a b",
+  "link b 5",
+]
+
+test "comments and line endings change no network, and no line's number" (styles: [LineStyle; 6]) {
+  var text = ""
+  for at, style in styles {
+    text.add(declarations[at] + style.comment.text + style.ending.text)
+  }
+
+  expect parse(text) == parse(declarations.join("\n"))
+  expect complaint(text + "link c") == "7: expected link NAME CAPACITY"
+}
+
+// These are the rest of Unicode's line breaks, which only some editors show as such.
+test "no other line break can hide a declaration" {
+  odd_break = each("\u{b}", "\u{c}", "\u{85}", "\u{2028}", "\u{2029}")
+  (broken, comment) = (each(0..5), each(Comment.all))
+  var text = ""
+  for at, declaration in declarations {
+    text.add(declaration + comment.text + if at == broken { odd_break } else { "\n" })
+  }
+
+  expect complaint(text) == "{broken + 1}: a line has to end with LF, CR LF or CR"
+}
+
+test "a page break between lines is white space" {
+  expect parse(declarations.join("\u{c}\n\u{c}")) == parse(declarations.join("\n"))
+}
+
 test "an empty file is an empty network" {
   expect parse("").links.is_empty() and parse("").flows.is_empty()
 }
