@@ -29,6 +29,8 @@
 - A weight of 0 is refused, since such a flow would stay short without meeting a full link.
 - Names are case-sensitive and can't contain control characters. No two links share a name, nor do
   two flows.
+- A line ends with LF, CR LF or CR. Any other line break, such as U+2028, is refused, even in a
+  comment. A form feed at either end of a line is white space.
 - Only one mistake in a file is reported, with its line.
 - If several links fill at the moment that a flow freezes, all are named, in the file's order. A
   link that fills later isn't that flow's bottleneck, and a flow that meets its demand has none.

@@ -144,11 +144,27 @@ fn add_fractions(paths: [Path]) -> Fraction {
 
 fn split_lines(text: Str) -> List<Line> {
   var lines = List<Line>()
-  for index, raw in text.lines() { lines.push(split_line(index + 1, raw) else continue) }
+  for index, raw in raw_lines(text) { lines.push(split_line(index + 1, raw) else continue) }
   lines
 }
 
+// A line ends with LF, CR LF or CR.
+fn raw_lines(text: Str) -> List<Str> {
+  var lines = List<Str>()
+  for line in text.lines() { lines.append(line.split('\r').list()) }
+  lines
+}
+
+// Only some editors end a line at these, so what follows one in a comment may be a declaration.
+fn is_ambiguous_break(char: Char) -> Bool {
+  char is '\u{b}' | '\u{c}' | '\u{85}' | '\u{2028}' | '\u{2029}'
+}
+
 fn split_line(number: Int, text: Str) -> Line? {
+  if text.trim().chars.any(is_ambiguous_break) {
+    fail InvalidLine { number, problem: "a line has to end with LF, CR LF or CR" }
+  }
+
   var words = text.words().list()
   if words.find_where(word => word.starts_with("#")) is some(comment) { words.truncate(comment) }
   if words.is_empty() { return none }
