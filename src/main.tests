@@ -212,7 +212,9 @@ test "all that is printed for a network full of ties matches the model" with sce
 test "input that can't be used exits with 2" with scenarios {
   with_tool(() => {
     expect run_command("rates x") == refused("\"x\": no such file or folder")
-    expect run_command("rates -", input: [0xff]) == refused("the network isn't UTF-8 text")
+    expect run_command("rates -", input: [0xff]) == refused("line 1: this isn't UTF-8 text")
+    expect run_command("rates -", input: concat(["link a 1\n# Z", [0xfc], "rich\nlink b 1\n"]))
+      == refused("line 2: this isn't UTF-8 text")
     expect run_command("rates -", input: "\nlink a")
       == refused("line 2: expected link NAME CAPACITY")
     expect run_command("upgrade backbone.net north 1") == refused("there is no link named north")
