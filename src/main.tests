@@ -239,6 +239,21 @@ test "a damaged file is answered or refused, and never crashes the tool" (
   })
 }
 
+test "whatever byte makes a file wrong, the refusal names a line" (position: u16, new_byte: u8)
+    with scenarios {
+  ending = each("\n", "\r\n", "\r")
+  var lines: List<List<u8>> = backbone.lines().map(line => copy line)
+  damaged = Int(position) % lines.size
+  lines[damaged].insert(Int(position) / lines.size % (lines[damaged].size + 1), new_byte)
+  with_tool(() => {
+    outcome = run_command("rates -", input: lines.join(ending))
+    if outcome.exit_code == 2 { expect outcome.stderr.starts_with("fairshare: line ") }
+    if new_byte >= 0x80 {
+      expect outcome == refused("line {damaged + 1}: this isn't UTF-8 text")
+    }
+  })
+}
+
 test "a reader that goes away ends the tool with 141" with scenarios {
   with_tool(() => {
     process = start_command("rates backbone.net")
