@@ -35,8 +35,9 @@ fn overload_failure(network: Network, found: Overloaded) -> Failure {
 
 fn read_network(file: cli.FileOrDash) -> Network {
   bytes = io.reader_or_stdin(file.path()).read_all() catch e { fail failure(bad_input, "{e}") }
-  text = bytes.utf8() else fail failure(bad_input, "the network isn't UTF-8 text")
-  parser.parse(text) catch e { fail failure(bad_input, "line {e.number}: {e.problem}") }
+  parser.parse(parser.decode(bytes)) catch e {
+    fail failure(bad_input, "line {e.number}: {e.problem}")
+  }
 }
 
 fn rates_report(network: Network) -> Text {

@@ -22,6 +22,13 @@ type Outline {
   flows: List<FlowLines> = [],
 }
 
+pub fn decode(bytes: [u8]) -> Str {
+  if bytes.utf8() is some(text) { return text }
+  at = bytes.find_invalid_utf8() else panic("some byte isn't UTF-8")
+  number = raw_lines(bytes[..at + 1].utf8_lossy()).size
+  fail InvalidLine { number, problem: "this isn't UTF-8 text" }
+}
+
 pub fn parse(text: Str) -> Network {
   claim if succeeds and split_lines(text) returns lines {
     describes(lines, result.links, result.flows)
