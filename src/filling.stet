@@ -2,13 +2,14 @@
 // times that level, until the flow is satisfied or a link that it crosses is full.
 //
 // The level jumps from one such event to the next, and freezing a flow updates only its own links.
-import ./fraction { Fraction }
+import ./fraction { Fraction, Sum }
 import ./loads
 import ./network { Flow, Network }
 
-// What a link has left. It's full when the level reaches `spare / weight`.
+// What a link has left. It's full when the level reaches `(spare - taken) / weight`.
 type Room {
-  spare: Fraction,   // the capacity, less all guarantees and what frozen flows took above theirs
+  spare: Fraction,   // the capacity, less all guarantees
+  taken: Sum,        // what frozen flows took above their guarantees
   weight: Fraction,  // how fast the flows that still rise add to the load
 }
 
@@ -64,7 +65,7 @@ fn Filling.new(network: Network) -> Filling {
 
   for at, link in network.links {
     spare = link.capacity.minus(loads.carried(link, minimums)) else panic("the guarantees fit")
-    var room = Room { spare, weight: Fraction.zero() }
+    var room = Room { spare, taken: Sum.new(), weight: Fraction.zero() }
     for crossing in link.crossings {
       weight = crossing.part.times(network.flows[crossing.flow].weight)
       room.weight = room.weight.plus(weight)
@@ -99,14 +100,16 @@ fn Filling.freeze(edit self, flow: Int, level: Fraction) {
   @frozen[flow] = level
   for hop in @hops[flow] {
     edit room = @rooms[hop.link]
-    room.spare = room.spare.minus(hop.weight.times(level)) else panic("no link has been overfilled")
+    room.taken.add(hop.weight.times(level))
     room.weight = room.weight.minus(hop.weight) else panic("a rising flow's weight is counted")
   }
 }
 
 // Returns none if no flow on the link is still rising.
 fn Room.full_at(self) -> Fraction? {
-  if @weight.is_zero() { none } else { @spare.over(@weight) }
+  if @weight.is_zero() { return none }
+  left = @spare.minus(@taken.total()) else panic("no link has been overfilled")
+  left.over(@weight)
 }
 
 fn is_sooner(a: Forecast, b: Forecast) -> Bool { a.level.is_below(b.level) }

@@ -4,6 +4,7 @@ import system
 import ./ratio { Ratio }
 
 const decimal_places = 3
+const short_bits = 256  // Common divisors of numbers up to this length are quick to find.
 
 // Kept in lowest terms, to be short and to print well. That rests on the library's `gcd`, which
 // isn't proved, so no comparison relies on it.
@@ -94,6 +95,47 @@ pub fn Fraction.over(self, divisor: Positive) -> Fraction {
   inverse = Fraction { top: divisor.bottom, bottom: divisor.top }
   proof inverse_undoes(self, inverse, divisor)
   @times(inverse)
+}
+
+// A running total. Rates share long denominators, and canceling after each term would take most of
+// the program's time, so that is usually left until the total is asked for.
+pub type Sum { so_far: Fraction, is_reduced: Bool }
+
+pub spec fn Sum.value(self) -> Ratio { @so_far.value() }
+
+pub fn Sum.new() -> Sum {
+  claim result.value() == ratio.zero()
+
+  Sum { so_far: Fraction.zero(), is_reduced: true }
+}
+
+pub fn Sum.add(edit self, term: Fraction) {
+  claim @value() == (old self).value().plus(term.value())
+
+  bottoms = factor(@so_far.bottom, term.bottom)
+  top = @so_far.top.mul(bottoms.right).add(term.top.mul(bottoms.left))
+  cancels_now = is_worth_canceling(bottoms)
+  sum = if cancels_now {
+    over_common_bottom(top, bottoms)
+  } else {
+    Fraction { top, bottom: @so_far.bottom.mul(bottoms.right) }
+  }
+
+  proof is_sum(sum, @so_far, term)
+  self = Sum { so_far: sum, is_reduced: @is_reduced and cancels_now }
+}
+
+// Canceling takes time by the length of the common factor, so it's cheap if that is short. It's
+// also done if that is only a quarter of the total's denominator, to stop that from growing.
+fn is_worth_canceling(bottoms: Factored) -> Bool {
+  bottoms.common.bit_length() <= max(short_bits, bottoms.left.bit_length() / 3)
+}
+
+pub fn Sum.total(self) -> Fraction {
+  claim result.value() == @value()
+
+  if @is_reduced { return @so_far }
+  quotient(@so_far.top, @so_far.bottom) else panic("a denominator isn't zero")
 }
 
 // Prints as 10 or 10/3.

@@ -49,6 +49,35 @@ test "a sum stays exact far beyond 64 bits" {
   expect sum.terms() == lowest_terms(1, 1)
 }
 
+// One over a number that is too long for a Sum to cancel as it goes.
+fn tiny() -> Fraction {
+  Fraction { top: Nat.from_u64(1), bottom: Nat.from_u64(6).pow(short_bits) }
+}
+
+test "a running total is in lowest terms, however long its terms are" (
+  terms: List<(u8, Bottom, Bool)>,
+) {
+  var sum = Sum.new(), expected = Fraction.zero()
+  for (top, bottom, is_long) in terms {
+    term = fraction(top, bottom).times(if is_long { tiny() } else { Fraction.whole(1) })
+    sum.add(term)
+    expected = expected.plus(term)
+    expect sum.total().terms() == expected.terms()
+  }
+}
+
+// A flow does this when it splits over two paths that share a link.
+test "a running total stays short when its terms cancel each other" {
+  var sum = Sum.new()
+  for n in 1_000_000..1_001_000 {
+    sum.add(fraction(1, n).times(tiny()))
+    sum.add(fraction(n - 1, n).times(tiny()))
+    expect sum.so_far.bottom.bit_length() <= 5 * tiny().bottom.bit_length()
+  }
+
+  expect sum.total().terms() == Fraction.whole(1000).times(tiny()).terms()
+}
+
 test "whole numbers, decimals and quotients are read exactly" {
   expect Fraction.read("007")?.terms() == lowest_terms(7, 1)
   expect Fraction.read("0.1")?.terms() == lowest_terms(1, 10)

@@ -1,5 +1,5 @@
 // What links carry at given rates, and which of them can't even carry the guarantees.
-import ./fraction { Fraction }
+import ./fraction { Fraction, Sum }
 import ./network { Crossing, Link, Network }
 import ./ratio { Ratio }
 import ./totals
@@ -28,14 +28,14 @@ pub proof fn load_rises_with_rates(crossings: [Crossing], low: [Fraction], high:
 pub fn carried(link: Link, rates: [Fraction]) -> Fraction {
   claim result.value() == load(link.crossings, rates)
 
-  var total = Fraction.zero()
+  var sum = Sum.new()
   for at, crossing in link.crossings {
-    invariant total.value() == load(link.crossings[..at], rates)
+    invariant sum.value() == load(link.crossings[..at], rates)
 
-    total = total.plus(crossing.part.times(rates[crossing.flow]))
+    sum.add(crossing.part.times(rates[crossing.flow]))
   }
 
-  total
+  sum.total()
 }
 
 pub data Overload { link: Size, guaranteed: Fraction }
