@@ -129,3 +129,15 @@ pub proof fn the_takeover_capacity_is_worth_buying(
   prove Trial { network: network.with_capacity(link, point), fair: at_point }.is_of(network, link)
   prove Trial { network: network.with_capacity(link, other), fair: at_other }.is_of(network, link)
 }
+
+// Nor does buying just that much leave the link unable to carry its guarantees.
+pub proof fn the_takeover_capacity_cuts_no_guarantee(
+  network: Network,
+  link: Size,
+  point: Fraction,
+) {
+  require link < network.links.size, takeover.is_takeover_point(network, link, point.value())
+
+  bought = network.with_capacity(link, point)
+  claim not loads.is_overloaded(bought, bought.links[link])
+}

@@ -21,6 +21,12 @@ pub data Handover { flow: Size, capacity: Fraction, next_bottlenecks: List<Size>
 // it held back, and there are none if those flows are satisfied.
 pub data Takeover { capacity: Fraction, links: List<Size> }
 
+// There are no fair rates at any other capacity, so a rule about those alone says nothing there.
+pub spec fn fits_guarantees(network: Network, link: Int, capacity: Ratio) -> Bool {
+  0 <= link < network.links.size
+    and loads.guaranteed_load(network, network.links[link]).at_most(capacity)
+}
+
 // What a Handover promises, about the fair rates at every capacity that the link could have.
 pub spec fn is_handover(network: Network, link: Int, handover: Handover) -> Bool {
   (flow, point) = (handover.flow, handover.capacity.value())
@@ -47,12 +53,12 @@ pub spec fn is_handover(network: Network, link: Int, handover: Handover) -> Bool
     }
   }
 
-  bottleneck_changes and rate_stops_rising
+  fits_guarantees(network, link, point) and bottleneck_changes and rate_stops_rising
 }
 
 // From `point` up, the link's capacity changes no rate. With any less, it holds some flow to less.
 pub spec fn is_takeover_point(network: Network, link: Int, point: Ratio) -> Bool {
-  every trial: Trial {
+  fits_guarantees(network, link, point) and every trial: Trial {
     every ample: Trial {
       if trial.is_of(network, link)
           and ample.is_of(network, link)

@@ -21,6 +21,8 @@ proof fn reading_is_right(network: Network, link: Int, unlimited: Trial, handove
 
   flow = handover.flow
   point = handover.capacity.value()
+  load_starts_at_guarantees(unlimited, network.links[link])
+  trials.load_by_rises(unlimited, network.links[link], ratio.zero(), unlimited.level(flow))
   prove every trial: Trial {
     if trial.is_of(network, link) {
       (if trial.capacity(link).below(point) {
@@ -218,14 +220,12 @@ proof fn crossing_adds_speed(network: Network, crossings: [Crossing], at: Int, f
   ratio.laws_of_zero(crossing.part.value())
 }
 
-proof fn filling_starts(trial: Trial, link: Link, weights: [Fraction], stopped: [Size]) {
+proof fn load_starts_at_guarantees(trial: Trial, link: Link) {
   flows = trial.network.flows
 
-  require every crossing in link.crossings { crossing.flow < flows.size }, stopped.is_empty()
-  require every at, flow in flows { loads.value_at(weights, at) == flow.weight.value() }
+  require every crossing in link.crossings { crossing.flow < flows.size }
 
   claim trial.load_by(link, ratio.zero()) == loads.guaranteed_load(trial.network, link)
-  claim speed_without(trial.network, link, stopped) == loads.load(link.crossings, weights)
 
   prove every crossing in link.crossings {
     trial.rate_by(crossing.flow, ratio.zero()) == flows[crossing.flow].minimum.value()
@@ -235,12 +235,24 @@ proof fn filling_starts(trial: Trial, link: Link, weights: [Fraction], stopped: 
   }
 
   minimums = flows.map(flow => flow.minimum)
-  network = trial.network
   totals.are_equal(
     link.crossings,
     flow => trial.rate_by(flow, ratio.zero()),
     flow => loads.value_at(minimums, flow),
   )
+}
+
+proof fn filling_starts(trial: Trial, link: Link, weights: [Fraction], stopped: [Size]) {
+  flows = trial.network.flows
+
+  require every crossing in link.crossings { crossing.flow < flows.size }, stopped.is_empty()
+  require every at, flow in flows { loads.value_at(weights, at) == flow.weight.value() }
+
+  claim trial.load_by(link, ratio.zero()) == loads.guaranteed_load(trial.network, link)
+  claim speed_without(trial.network, link, stopped) == loads.load(link.crossings, weights)
+
+  load_starts_at_guarantees(trial, link)
+  network = trial.network
   totals.are_equal(
     link.crossings,
     flow => weight_if(network, flow, not stopped.has(flow)),
