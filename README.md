@@ -74,6 +74,7 @@ A decimal that had to be rounded begins with `~`. Give `-` as the file to read s
 | 1 | The guarantees alone overload a link (after the upgrade, if there is one). Each such link is named on standard error, and no rates are printed. |
 | 2 | The command line or the file is wrong, or the file can't be read. |
 | 3 | The output couldn't be written. |
+| 141 | The output's reader stopped early, as `head` does. |
 
 ## What's proved, checked and tested
 
@@ -94,11 +95,13 @@ all the rules under "Checked on every run".
   and the links that are listed are exactly those. The same goes for an upgrade, at the proposed
   capacity. An overload that the upgrade cures doesn't stop it.
 - No network has two different sets of fair rates.
-- The takeover capacity is enough, and is the least that is. Fair rates are the same at every
-  capacity from there up. In fair rates for any less, the link holds some flow to a lower rate.
-- Each flow on the upgraded link has one handover capacity. Below it, the link is a bottleneck of
-  that flow, which gets less. From there up, the flow's rate doesn't change, and above it, its
-  bottlenecks are exactly the next ones that are given.
+- The takeover capacity is enough, and is the least that is. It carries the link's guarantees, and
+  fair rates are the same at every capacity from there up. With any less, either the guarantees
+  don't fit or the link holds some flow to a lower rate.
+- Each flow on the upgraded link has one handover capacity, which carries the link's guarantees.
+  Below it, if they still fit, the link is a bottleneck of that flow, which gets less. From there
+  up, the flow's rate doesn't change, and above it, its bottlenecks are exactly the next ones that
+  are given.
 - The handovers that are listed are all those above the lower of today's and the proposed capacity,
   by rising capacity. The links that take over are the next bottlenecks of the last handovers.
 
@@ -126,5 +129,7 @@ it ever refused, the command would crash and print no rates.
   for 8,000 flows with Python's fractions, and tries the takeover capacity and a hair less.
 
 Exact rates get longer as bottlenecks depend on each other, and that sets the time. On random
-networks, `rates` took 0.3 s for 200 links and 5,000 flows, 3 s for 1,000 and 20,000, and 33 s for
-2,000 and 100,000, where it printed 110 MB. `upgrade` takes about three times as long.
+networks with small whole weights, `rates` took 0.1 s for 200 links and 5,000 flows, 1 s for 1,000
+and 20,000, and 15 s for 2,000 and 100,000, where it printed 160 MB. Many different denominators
+cost far more: with weights such as 1/48213 and splits such as 317/1204, 200 links and 5,000 flows
+took 20 s and printed 105 MB. `upgrade` takes about three times as long.
