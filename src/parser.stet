@@ -30,8 +30,8 @@ pub fn decode(bytes: [u8]) -> Str {
 }
 
 pub fn parse(text: Str) -> Network {
-  claim if succeeds and split_lines(text) returns lines {
-    describes(lines, result.links, result.flows)
+  claim if succeeds {
+    split_lines(text) returns lines and describes(lines, result.links, result.flows)
   }
 
   // Flows are read last, so that a path may use a link that is declared below it.

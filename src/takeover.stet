@@ -21,7 +21,7 @@ pub data Handover { flow: Size, capacity: Fraction, next_bottlenecks: List<Size>
 // it held back, and there are none if those flows are satisfied.
 pub data Takeover { capacity: Fraction, links: List<Size> }
 
-// There are no fair rates at any other capacity, so a rule about those alone says nothing there.
+// No rates are fair at a capacity that fails this, so rules about fair rates can't rule one out.
 pub spec fn fits_guarantees(network: Network, link: Int, capacity: Ratio) -> Bool {
   0 <= link < network.links.size
     and loads.guaranteed_load(network, network.links[link]).at_most(capacity)
