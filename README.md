@@ -24,6 +24,10 @@ Build it with `stet release -o out/fairshare`.
   fractions have to add up to exactly 1.
 - Numbers are written as `10`, `2.5` or `1/3`, and may be any size. Use the same unit throughout.
 
+A file that declares no flow is refused. But nothing marks a file's end, so one that is cut short
+after a whole flow, or inside a flow's last path, can't be told from a complete one. It may give
+rates that the real network can't carry, so check that the export succeeded.
+
 ## Rates
 
     $ out/fairshare rates examples/backbone.net
@@ -72,7 +76,7 @@ A decimal that had to be rounded begins with `~`. Give `-` as the file to read s
 |-|-|
 | 0 | The report was printed. |
 | 1 | The guarantees alone overload a link (after the upgrade, if there is one). Each such link is named on standard error, and no rates are printed. |
-| 2 | The command line or the file is wrong, or the file can't be read. |
+| 2 | The command line or the file is wrong, or the file declares no flow or can't be read. |
 | 3 | The output couldn't be written. |
 | 141 | The output's reader stopped early, as `head` does. |
 

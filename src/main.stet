@@ -34,10 +34,16 @@ fn overload_failure(network: Network, found: Overloaded) -> Failure {
 }
 
 fn read_network(file: cli.FileOrDash) -> Network {
+  claim if succeeds { not result.flows.is_empty() }
+
   bytes = io.reader_or_stdin(file.path()).read_all() catch e { fail failure(bad_input, "{e}") }
-  parser.parse(parser.decode(bytes)) catch e {
+  network = parser.parse(parser.decode(bytes)) catch e {
     fail failure(bad_input, "line {e.number}: {e.problem}")
   }
+
+  // An export that dies early leaves such a file, which mustn't pass for a healthy network.
+  if network.flows.is_empty() { fail failure(bad_input, "the file declares no flow") }
+  network
 }
 
 fn rates_report(network: Network) -> Text {

@@ -224,6 +224,24 @@ test "input that can't be used exits with 2" with scenarios {
   })
 }
 
+test "a file with no flow is refused" with scenarios {
+  input = each("", "\n", "# flow f demand 1", "link b 1", "# exported at night\nlink a 10\n")
+  with_tool(() => {
+    expect run_command(each("rates -", "upgrade - a 20"), input: input)
+      == refused("the file declares no flow")
+  })
+}
+
+test "a mistake on a line is reported in preference to there being no flow" with scenarios {
+  command = each("rates -", "upgrade - a 20")
+  with_tool(() => {
+    expect run_command(command, input: "link a 10\nlink a 10")
+      == refused("line 2: there is already a link named a")
+    expect run_command(command, input: "link a 10\npath 1 a")
+      == refused("line 2: a path has to come after its flow")
+  })
+}
+
 test "a damaged file is answered or refused, and never crashes the tool" (
   position: u16,
   new_byte: u8?,

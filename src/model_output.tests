@@ -4,6 +4,7 @@ import server/scenarios { CommandResult }
 import ./model { Answer, Number, Plan, number }
 
 pub fn rates(plan: Plan) -> CommandResult {
+  if plan.flows.is_empty() { return no_flow() }
   if not plan.overloaded_links().is_empty() { return refusal(plan) }
 
   answer = plan.solve()
@@ -19,6 +20,8 @@ pub fn rates(plan: Plan) -> CommandResult {
 }
 
 pub fn upgrade(plan: Plan, link: Int, capacity: Number) -> CommandResult {
+  if plan.flows.is_empty() { return no_flow() }
+
   upgraded = plan.with_capacity(link, capacity)
   if not upgraded.overloaded_links().is_empty() { return refusal(upgraded) }
 
@@ -54,6 +57,10 @@ pub fn handovers(plan: Plan, link: Int) -> List<Handover> {
 
   all.sort_with((a, b) => a.capacity.is_below(b.capacity))
   all
+}
+
+fn no_flow() -> CommandResult {
+  CommandResult { exit_code: 2, stderr: "fairshare: the file declares no flow\n" }
 }
 
 fn refusal(plan: Plan) -> CommandResult {

@@ -99,7 +99,7 @@ test "a page break between lines is white space" {
   expect parse(declarations.join("\u{c}\n\u{c}")) == parse(declarations.join("\n"))
 }
 
-test "an empty file is an empty network" {
+test "an empty file has no mistake on a line, so refusing it is left to main" {
   expect parse("").links.is_empty() and parse("").flows.is_empty()
 }
 

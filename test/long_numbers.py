@@ -36,7 +36,8 @@ def measured_network(rng, link_count, flow_count):
 def main():
     rates, seconds = timed_rates(measured_network(random.Random(1), 100, 2000))
     assert max(map(len, rates)) > 5000
-    _, yardstick = timed_rates(f"link l{n} {rate}" for n, rate in enumerate(rates))
+    links = [f"link l{n} {rate}" for n, rate in enumerate(rates)]
+    _, yardstick = timed_rates(links + ["flow required demand 0", "path 1 l0"])
     print(f"the rates took {seconds:.1f} s, which is {seconds / yardstick:.1f} yardsticks")
     assert seconds <= MOST_YARDSTICKS * yardstick
 

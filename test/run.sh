@@ -29,6 +29,9 @@ expect_text err 'guarantees overload a: they need 12, and it has 10'
 expect_exit 2 "$PROGRAM" rates missing
 expect_text err 'no such file or folder'
 
+expect_exit 2 sh -c 'true | "$PROGRAM" rates -'
+expect_text err 'fairshare: the file declares no flow'
+
 if [ -w /dev/full ]; then
   expect_exit 3 sh -c '"$PROGRAM" rates in.net > /dev/full'
   expect_text err 'the output is incomplete'
