@@ -70,6 +70,9 @@ A decimal that had to be rounded begins with `~`. Give `-` as the file to read s
     Beyond a capacity of 12.650 (exactly 253/20), link east takes over.
     More than that on west changes no rate.
 
+If no flow has a use for more than the link's guarantees need, the line that begins "Beyond" is
+instead, for example, `The guarantees on west need a capacity of 8.`
+
 ## Exit codes
 
 | Code | Meaning |

@@ -44,6 +44,13 @@ pub spec fn guaranteed_load(network: Network, link: Link) -> Ratio {
   load(link.crossings, network.flows.map(flow => flow.minimum))
 }
 
+// The capacity that the link's guarantees need.
+pub fn needed(network: Network, link: Link) -> Fraction {
+  claim result.value() == guaranteed_load(network, link)
+
+  carried(link, network.minimums())
+}
+
 pub spec fn is_overloaded(network: Network, link: Link) -> Bool {
   link.capacity.value().below(guaranteed_load(network, link))
 }

@@ -138,6 +138,28 @@ test "an upgrade that changes nothing says why" with scenarios {
   })
 }
 
+test "a takeover at just what the guarantees need says so" with scenarios {
+  (flow, need) = each(
+    ("minimum 2 demand 2", "2"),
+    ("minimum 5/2 demand 9", "2.500 (exactly 5/2)"),  // b is full from the start
+    ("demand 0", "0"),
+  )
+
+  expected = """
+    Capacity of a: 3 -> 4
+
+    Flows: 0 gaining, 0 losing, 1 unchanged
+
+    The guarantees on a need a capacity of {need}.
+    More than that on a changes no rate, and it has that much already.
+    """
+
+  input = "link a 3\nlink b 5/2\nflow f {flow}\npath 1 a b"
+  with_tool(() => {
+    expect run_command("upgrade - a 4", input: input) == printed(expected)
+  })
+}
+
 test "an upgrade that cures an overload names it, and gives the new rates" with scenarios {
   expected = """
     Capacity of a: 1 -> 3

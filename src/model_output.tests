@@ -37,7 +37,7 @@ pub fn upgrade(plan: Plan, link: Int, capacity: Number) -> CommandResult {
   all = handovers(plan, link)
   lower = if capacity.is_below(today) { capacity } else { today }
   stdout.add(handover_table(link, all.filter(handover => lower.is_below(handover.capacity))))
-  CommandResult { stdout: "{stdout}\n{conclusion(link, today, all)}" }
+  CommandResult { stdout: "{stdout}\n{conclusion(plan, link, all)}" }
 }
 
 pub data Handover { flow: Int, capacity: Number, next: List<Int> }
@@ -128,7 +128,7 @@ fn handover_table(link: Int, listed: [Handover]) -> Text {
     + unicode.format_table(rows, [:left, :right])
 }
 
-fn conclusion(link: Int, today: Number, all: [Handover]) -> Text {
+fn conclusion(plan: Plan, link: Int, all: [Handover]) -> Text {
   last = all.last() else return "No flow crosses l{link}, so its capacity changes no rate.\n"
   point = last.capacity
   var next = all.filter(handover => handover.capacity == point).flat_map(handover => handover.next)
@@ -143,8 +143,13 @@ fn conclusion(link: Int, today: Number, all: [Handover]) -> Text {
 
   is_whole = point.bottom.to_int() == 1
   shown = if is_whole { "{point}" } else { "{point.decimal()} (exactly {point})" }
-  remark = if today.is_below(point) { "" } else { ", and it has that much already" }
-  "Beyond a capacity of {shown}, {outcome}.\nMore than that on l{link} changes no rate{remark}.\n"
+  remark = if plan.capacities[link].is_below(point) { "" } else { ", and it has that much already" }
+  more = "More than that on l{link} changes no rate{remark}.\n"
+  if point == plan.guaranteed(link) {
+    return "The guarantees on l{link} need a capacity of {shown}.\n{more}"
+  }
+
+  "Beyond a capacity of {shown}, {outcome}.\n{more}"
 }
 
 fn named(links: [Int]) -> Text {

@@ -108,16 +108,24 @@ fn handover_table(network: Network, study: Study) -> Text {
 fn conclusion(network: Network, study: Study) -> Text {
   name = network.links[study.link].name
   takeover = study.takeover else return "No flow crosses {name}, so its capacity changes no rate.\n"
-  outcome = match takeover.links.size {
-    0 => "the last flows that {name} held back are satisfied"
-    1 => "link {names(network, takeover.links)} takes over"
-    else => "links {names(network, takeover.links)} take over"
+  point = in_both_forms(takeover.capacity)
+  reason = if takeover.capacity == study.guaranteed {
+    "The guarantees on {name} need a capacity of {point}"
+  } else {
+    "Beyond a capacity of {point}, {outcome(network, name, takeover.links)}"
   }
 
   has_enough = not network.links[study.link].capacity.is_below(takeover.capacity)
   remark = if has_enough { ", and it has that much already" } else { "" }
-  "Beyond a capacity of {in_both_forms(takeover.capacity)}, {outcome}.\n"
-    + "More than that on {name} changes no rate{remark}.\n"
+  "{reason}.\nMore than that on {name} changes no rate{remark}.\n"
+}
+
+fn outcome(network: Network, link_name: Str, successors: [Size]) -> Text {
+  match successors.size {
+    0 => "the last flows that {link_name} held back are satisfied"
+    1 => "link {names(network, successors)} takes over"
+    else => "links {names(network, successors)} take over"
+  }
 }
 
 fn in_both_forms(number: Fraction) -> Text {

@@ -12,6 +12,7 @@ pub type Today = fair(Allocation) | overloaded(List<Overload>)
 pub data Study {
   link: Size,
   capacity: Fraction,
+  guaranteed: Fraction,  // the capacity that the link's guarantees need
   before: Today,
   after: Allocation,
   // those above today's capacity, or above the proposed one if it's lower
@@ -49,6 +50,10 @@ pub fn study(network: Network, link: Size, capacity: Fraction) -> Study {
     result.link == link and result.capacity.value() == capacity.value()
   }
 
+  claim if succeeds {
+    result.guaranteed.value() == loads.guaranteed_load(network, network.links[link])
+  }
+
   claim if succeeds { is_fair(upgraded, result.after) }
   claim if succeeds {
     match result.before {
@@ -77,6 +82,7 @@ pub fn study(network: Network, link: Size, capacity: Fraction) -> Study {
   found = Study {
     link,
     capacity,
+    guaranteed: loads.needed(network, network.links[link]),
     before,
     after,
     handovers: handovers.filter(
