@@ -1,9 +1,13 @@
 # fairshare
 
 Computes exact weighted fair rates for traffic that crosses shared links, and names the bottleneck
-that holds each flow back. Every flow starts at its guaranteed minimum. All the rates then rise
-together, each in proportion to its weight, and a flow freezes when it meets its demand or a link
-that it crosses is full.
+that holds each flow back. Every flow starts at its guaranteed minimum, or at its demand if that is
+less. All the rates then rise together, each in proportion to its weight, and a flow freezes when it
+meets its demand or a link that it crosses is full.
+
+Other flows share the part of a guarantee that is left idle. But its customer may use it at any
+moment, so every minimum counts in full toward an overload, and no capacity that an upgrade names
+for a link is below what its guarantees need.
 
 Build it with `stet release -o out/fairshare`.
 
@@ -78,7 +82,7 @@ instead, for example, `The guarantees on west need a capacity of 8.`
 | Code | Meaning |
 |-|-|
 | 0 | The report was printed. |
-| 1 | The guarantees alone overload a link (after the upgrade, if there is one). Each such link is named on standard error, and no rates are printed. |
+| 1 | The guarantees, counted in full, overload a link (after the upgrade, if there is one). Each such link is named on standard error, and no rates are printed. |
 | 2 | The command line or the file is wrong, or the file declares no flow or can't be read. |
 | 3 | The output couldn't be written. |
 | 141 | The output's reader stopped early, as `head` does. |
@@ -118,7 +122,7 @@ and from a sort whose order is checked on every call.
 **Checked on every run,** by a check that is proved to accept only rates that keep these rules. If
 it ever refused, the command would crash and print no rates.
 - No link carries more than its capacity.
-- Every flow gets at least its minimum, and at most its demand.
+- Every flow gets at least its minimum or its demand, whichever is less, and at most its demand.
 - A flow has a bottleneck exactly when it is short of its demand. Its bottlenecks are all the
   exactly full links that it crosses where no flow gets more than it does, counting the rate above
   the minimum per unit of weight. Each is named once, in the file's order.

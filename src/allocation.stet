@@ -7,7 +7,7 @@ import ./network { Link, Network, crosses }
 import ./ratio
 
 pub data Allocation {
-  levels: List<Fraction>,  // for each flow, what it gets above its minimum per unit of weight
+  levels: List<Fraction>,  // for each flow, what it gets above its starting rate per unit of weight
   rates: List<Fraction>,  // for each flow
   bottlenecks: List<List<Size>>,  // for each flow, the links that hold it back
   loads: List<Fraction>,  // for each link
@@ -40,6 +40,9 @@ pub spec fn is_fair(network: Network, allocation: Allocation) -> Bool {
   if levels.size != network.flows.size or rates.size != levels.size { return false }
   if bottlenecks.size != levels.size or allocation.loads.size != network.links.size { return false }
 
+  // These count in full, even where a flow leaves part of its guarantee idle.
+  guarantees_fit = every link in network.links { not loads.is_overloaded(network, link) }
+
   links_fit = every at, link in network.links {
     load(link.crossings, rates).at_most(link.capacity.value())
       and allocation.loads[at].value() == load(link.crossings, rates)
@@ -68,7 +71,8 @@ pub spec fn is_fair(network: Network, allocation: Allocation) -> Bool {
     }
   }
 
-  links_fit
+  guarantees_fit
+    and links_fit
     and rates_follow_levels
     and shortfalls_are_explained
     and bottlenecks_are_real
@@ -87,6 +91,7 @@ pub fn allocate(network: Network) -> Allocation {
 
 // Works out the rates and bottlenecks that these levels mean. Returns none unless they're fair.
 fn accept(network: Network, take levels: List<Fraction>) -> Allocation? {
+  proved require every link in network.links { not loads.is_overloaded(network, link) }
   claim if result is some(allocation) { is_fair(network, allocation) }
 
   if levels.size != network.flows.size { return none }

@@ -73,3 +73,7 @@ fn expect_as_in_model(plan: Plan) {
 test "small networks match the model" (sketch: Sketch) { expect_as_in_model(sketch.plan()) }
 
 test "busy networks match the model" { expect_as_in_model(model.random_plan(u64(each(0..200)))) }
+
+test "busy networks with idle guarantees match the model" {
+  expect_as_in_model(model.random_plan(u64(each(0..100))).at_night(model.number(1)))
+}

@@ -1,5 +1,5 @@
-// Progressive filling. One level rises from 0, and each flow's rate is its minimum plus its weight
-// times that level, until the flow is satisfied or a link that it crosses is full.
+// Progressive filling. One level rises from 0, and each flow's rate is its starting rate plus its
+// weight times that level, until the flow is satisfied or a link that it crosses is full.
 //
 // The level jumps from one such event to the next, and freezing a flow updates only its own links.
 import ./fraction { Fraction, Sum }
@@ -8,8 +8,8 @@ import ./network { Flow, Network }
 
 // What a link has left. It's full when the level reaches `(spare - taken) / weight`.
 type Room {
-  spare: Fraction,   // the capacity, less all guarantees
-  taken: Sum,        // what frozen flows took above their guarantees
+  spare: Fraction,   // the capacity, less all starting rates
+  taken: Sum,        // what frozen flows took above their starting rates
   weight: Fraction,  // how fast the flows that still rise add to the load
 }
 
@@ -50,12 +50,12 @@ pub fn levels(network: Network) -> List<Fraction> {
 }
 
 fn level_that_satisfies(flow: Flow) -> Fraction {
-  wanted = flow.demand.minus(flow.minimum) else panic("a demand is at least its minimum")
+  wanted = flow.demand.minus(flow.starting_rate()) else panic("no flow starts above its demand")
   wanted.over(flow.weight)
 }
 
 fn Filling.new(network: Network) -> Filling {
-  minimums = network.minimums()
+  starts = network.starting_rates()
   var filling = Filling {
     rooms: [],
     hops: List.filled(network.flows.size, List<Hop>()),
@@ -64,7 +64,7 @@ fn Filling.new(network: Network) -> Filling {
   }
 
   for at, link in network.links {
-    spare = link.capacity.minus(loads.carried(link, minimums)) else panic("the guarantees fit")
+    spare = link.capacity.minus(loads.carried(link, starts)) else panic("the guarantees fit")
     var room = Room { spare, taken: Sum.new(), weight: Fraction.zero() }
     for crossing in link.crossings {
       weight = crossing.part.times(network.flows[crossing.flow].weight)

@@ -198,6 +198,131 @@ test "an upgrade that leaves overloads names them at their new capacities" with 
   })
 }
 
+const night = """
+  link west 10
+  link core 12
+  flow bank minimum 8 demand 2
+    path 1/2 west core
+    path 1/2 core
+  flow standby minimum 1 demand 0
+    path 1 west
+  flow video weight 2 minimum 1 demand 20
+    path 1 west core
+  flow backup demand 20
+    path 1 west
+  """
+
+test "a flow gets a demand that is below its minimum, and others share the rest" with scenarios {
+  expected = """
+    flow       rate  demand  bottleneck    exact rate
+    bank      2.000   2.000  (demand met)  2
+    standby   0.000   0.000  (demand met)  0
+    video    ~6.333  20.000  west          19/3
+    backup   ~2.667  20.000  west          8/3
+
+    link    load  capacity  full  exact load
+    west  10.000    10.000  yes   10
+    core  ~8.333    12.000  no    25/3
+    """
+
+  with_tool(() => {
+    expect run_command("rates -", input: night) == printed(expected)
+  })
+}
+
+test "an idle guarantee is no load in an upgrade" with scenarios {
+  expected = """
+    Capacity of west: 10 -> 16
+
+    Flows: 2 gaining, 0 losing, 2 unchanged
+
+    flow    effect      by  before   after  bottleneck    exact rate
+    video   gains   ~3.667  ~6.333  10.000  west -> core  19/3 -> 10
+    backup  gains   ~2.333  ~2.667   5.000  west          8/3 -> 5
+
+    The capacity at which west stops holding each flow back:
+
+    flow    capacity  next bottleneck  exact capacity
+    video     15.500  core             31/2
+    backup    31.000  (demand met)     31
+
+    Beyond a capacity of 31, the last flows that west held back are satisfied.
+    More than that on west changes no rate.
+    """
+
+  with_tool(() => {
+    expect run_command("upgrade - west 16", input: night) == printed(expected)
+  })
+}
+
+test "an overload counts every minimum in full, whatever the demands" with scenarios {
+  (bank, video) = (each(0, 2), each(0, 20))
+  input = "link a 10\nflow bank minimum 6 demand {bank}\npath 1 a\n"
+    + "flow video minimum 5 demand {video}\npath 1 a"
+  stderr = "fairshare: guarantees overload a: they need 11, and it has 10\n"
+  with_tool(() => {
+    expect run_command("rates -", input: input) == CommandResult { exit_code: 1, stderr }
+  })
+}
+
+test "neither a takeover nor a proposal may be below an idle guarantee" with scenarios {
+  input = "link a 10\nlink b 3\nflow bank minimum 25/3 demand 2\npath 1 a\n"
+    + "flow web demand 9\npath 1 a b"
+  expected = """
+    Capacity of a: 10 -> 20
+
+    Flows: 0 gaining, 0 losing, 2 unchanged
+
+    The guarantees on a need a capacity of ~8.333 (exactly 25/3).
+    More than that on a changes no rate, and it has that much already.
+    """
+
+  stderr = "fairshare: guarantees overload a: they need 25/3, and it has 8\n"
+  with_tool(() => {
+    expect run_command("upgrade - a 20", input: input) == printed(expected)
+    expect run_command("upgrade - a 8", input: input) == CommandResult { exit_code: 1, stderr }
+  })
+}
+
+test "no handover is listed below an idle guarantee" with scenarios {
+  input = """
+    link a 7
+    link b 1
+    link c 9
+    flow web demand 9
+      path 1 a b
+    flow bank minimum 8 demand 2
+      path 1 a
+    flow backup demand 20
+      path 1 a c
+    """
+  expected = """
+    Capacity of a: 7 -> 10
+
+    Today, guarantees overload a: they need 8, and it has 7.
+    With the upgrade they fit, and the rates are:
+
+    flow     rate  demand  bottleneck    exact rate
+    web     1.000   9.000  b             1
+    bank    2.000   2.000  (demand met)  2
+    backup  7.000  20.000  a             7
+
+    The capacity at which a stops holding each flow back:
+
+    flow    capacity  next bottleneck  exact capacity
+    web        8.000  b                8
+    bank       8.000  (demand met)     8
+    backup    12.000  c                12
+
+    Beyond a capacity of 12, link c takes over.
+    More than that on a changes no rate.
+    """
+
+  with_tool(() => {
+    expect run_command("upgrade - a 10", input: input) == printed(expected)
+  })
+}
+
 fn expect_as_in_model(plan: Plan, link: Int, capacity: Number) {
   expect run_command("rates -", input: plan.file()) == model_output.rates(plan)
   expect run_command("upgrade - l{link} {capacity}", input: plan.file())
@@ -223,6 +348,17 @@ test "all that is printed for a busy network matches the model" with scenarios {
       expect_as_in_model(plan, 0, capacity)
       expect_as_in_model(plan.with_capacity(0, capacity), 0, today)
     }
+  })
+}
+
+// Raised handovers are only listed if today's capacity is below what the guarantees need.
+test "all that is printed for a network with idle guarantees matches the model" with scenarios {
+  set_time_limit(120s)
+  plan = model.random_plan(u64(each(0..20))).at_night(number(each(1, 3), 3))
+  (today, needed) = (plan.capacities[0], plan.guaranteed(0))
+  with_tool(() => {
+    expect_as_in_model(plan, 0, needed)
+    expect_as_in_model(plan.with_capacity(0, needed.times(number(9, 10))), 0, today)
   })
 }
 

@@ -63,7 +63,17 @@ pub type Amount = Int where 0 <= it <= 12
 type Few = Int where 0 <= it <= 3
 
 // A flow sends `thirds` of its traffic over the `first` path, and the rest over the `second`.
-data FlowSketch { weight: Few, minimum: Few, extra: Amount, thirds: Few, first: Hops, second: Hops }
+data FlowSketch {
+  weight: Few,
+  minimum: Few,
+  demand: Demand,
+  thirds: Few,
+  first: Hops,
+  second: Hops,
+}
+
+// The demand is `extra` above the minimum, or else the minimum is raised by an `idle` part.
+type Demand = extra(Amount) | idle(Few)
 type Hops = List<LinkIndex> where 1 <= it.size <= 3
 type FlowSketches = List<FlowSketch> where it.size <= 8
 pub data Sketch { capacities: [Amount; link_count], flows: FlowSketches }
@@ -75,8 +85,8 @@ pub data Plan { capacities: List<Number>, flows: List<Flow> }
 pub fn Sketch.plan(self) -> Plan {
   flows = @flows.map(flow => Flow {
     weight: number(flow.weight + 1, 2),
-    minimum: number(flow.minimum, 4),
-    demand: number(flow.minimum + 4 * flow.extra, 4),
+    minimum: number(flow.minimum + if flow.demand is :idle(idle) { 2 * idle + 1 } else { 0 }, 4),
+    demand: number(flow.minimum + if flow.demand is :extra(extra) { 4 * extra } else { 0 }, 4),
     paths: [
       Path { fraction: number(flow.thirds, 3), links: flow.first.map(link => Int(link)) },
       Path { fraction: number(3 - flow.thirds, 3), links: flow.second.map(link => Int(link)) },
@@ -118,6 +128,23 @@ pub fn Plan.with_twins(self) -> Plan {
   Plan { capacities: @capacities + @capacities[1..], flows }
 }
 
+// Every third flow asks for half its minimum. A last flow, which asks for nothing, buys this part
+// of what the other guarantees leave on the first link.
+pub fn Plan.at_night(self, part: Number) -> Plan {
+  var flows = copy @flows
+  for at in 0..flows.size by 3 { flows[at].demand = flows[at].minimum.times(number(1, 2)) }
+
+  unsold = @capacities[0].minus(@guaranteed(0))
+  flows.push(Flow {
+    weight: number(1),
+    minimum: if unsold.is_below(number(0)) { number(0) } else { unsold.times(part) },
+    demand: number(0),
+    paths: [Path { fraction: number(1), links: [0] }],
+  })
+
+  Plan { capacities: @capacities, flows }
+}
+
 pub fn Plan.flows_on(self, link: Int) -> List<Int> {
   List.filled_by(@flows.size, flow => flow).filter(flow => @flows[flow].part_on(link) != number(0))
 }
@@ -154,7 +181,8 @@ pub data Answer {
 
 // Raises all the rates together, freezing each flow when it is satisfied or meets a full link.
 pub fn Plan.solve(self) -> Answer {
-  var rates = @flows.map(flow => flow.minimum)
+  var rates =
+    @flows.map(flow => if flow.demand.is_below(flow.minimum) { flow.demand } else { flow.minimum })
   var speeds = @flows.map(flow => flow.weight)  // 0 once the flow is frozen
   var bottlenecks = List.filled(@flows.size, List<Int>())
   var rates_on_freezing = List.filled(@flows.size, List<Number>())

@@ -42,17 +42,19 @@ pub fn upgrade(plan: Plan, link: Int, capacity: Number) -> CommandResult {
 
 pub data Handover { flow: Int, capacity: Number, next: List<Int> }
 
-// What an ample link carries at the moment that each of its flows freezes. takeover.tests confirms
-// such capacities by solving the network to either side of them.
+// What an ample link carries at the moment that each of its flows freezes, or what its guarantees
+// need if that is more. takeover.tests confirms such capacities by solving the network to either
+// side of them.
 pub fn handovers(plan: Plan, link: Int) -> List<Handover> {
   ample = plan.with_capacity(link, number(1_000_000))
   if not ample.overloaded_links().is_empty() { return [] }
 
   answer = ample.solve()
-  var all = plan.flows_on(link).map(flow => Handover {
-    flow,
-    capacity: plan.load(link, answer.rates_on_freezing[flow]),
-    next: answer.bottlenecks[flow],
+  needed = plan.guaranteed(link)
+  var all = plan.flows_on(link).map(flow => {
+    load = plan.load(link, answer.rates_on_freezing[flow])
+    capacity = if load.is_below(needed) { needed } else { load }
+    Handover { flow, capacity, next: answer.bottlenecks[flow] }
   })
 
   all.sort_with((a, b) => a.capacity.is_below(b.capacity))

@@ -11,7 +11,7 @@ pub data Flow {
   minimum: Fraction,
   demand: Fraction,
   paths: List<Path> = [],
-} where not demand.is_below(minimum)
+}
 
 // `part` of this flow's rate goes over the link. A flow has a Crossing for each of its paths that
 // uses the link, so it may have several.
@@ -64,8 +64,19 @@ pub spec fn crosses(flow: Int, crossings: [Crossing]) -> Bool {
   crossings.any(crossing => crossing.flow == flow)
 }
 
+// A flow starts at its minimum, or at its demand if that is less.
+pub spec fn Flow.start(self) -> Ratio {
+  if @demand.value().below(@minimum.value()) { @demand.value() } else { @minimum.value() }
+}
+
+pub fn Flow.starting_rate(self) -> Fraction {
+  claim result.value() == @start()
+
+  if @demand.is_below(@minimum) { @demand } else { @minimum }
+}
+
 pub spec fn Flow.rate_at_level(self, level: Ratio) -> Ratio {
-  @minimum.value().plus(@weight.value().times(level))
+  @start().plus(@weight.value().times(level))
 }
 
 pub proof fn Flow.rate_rises(self, low: Ratio, high: Ratio) {
@@ -73,13 +84,13 @@ pub proof fn Flow.rate_rises(self, low: Ratio, high: Ratio) {
 
   weight = @weight.value()
   ratio.scaling_keeps_order(weight, low, high)
-  ratio.adding_keeps_order(weight.times(low), weight.times(high), @minimum.value())
+  ratio.adding_keeps_order(weight.times(low), weight.times(high), @start())
 }
 
 pub fn Flow.rate_at(self, level: Fraction) -> Fraction {
   claim result.value() == @rate_at_level(level.value())
 
-  @minimum.plus(@weight.times(level))
+  @starting_rate().plus(@weight.times(level))
 }
 
 // Works out each link's crossings from the flows' paths.
@@ -171,3 +182,10 @@ pub fn Network.with_capacity(self, link: Size, capacity: Fraction) -> Network {
 }
 
 pub fn Network.minimums(self) -> List<Fraction> { @flows.map(flow => flow.minimum) }
+
+pub fn Network.starting_rates(self) -> List<Fraction> {
+  claim result.size == @flows.size
+    and every at, flow in @flows { result[at].value() == flow.start() }
+
+  @flows.map(flow => flow.starting_rate())
+}

@@ -211,10 +211,6 @@ fn parse_flow(line: Line) -> Flow {
     else fail line.invalid("a weight has to be above 0")
   minimum = given.get(:minimum) else Fraction.zero()
   demand = given.get(:demand) else fail line.invalid("{name} has no demand")
-  if demand.is_below(minimum) {
-    fail line.invalid("the demand of {name} is below its minimum")
-  }
-
   Flow { name, weight, minimum, demand }
 }
 

@@ -103,6 +103,11 @@ test "an empty file has no mistake on a line, so refusing it is left to main" {
   expect parse("").links.is_empty() and parse("").flows.is_empty()
 }
 
+test "a demand may be below its minimum, and both are kept" {
+  flow = parse("link a 1\nflow f minimum 2 demand 1\npath 1 a").flows[0]
+  expect flow.minimum == number("2") and flow.demand == number("1")
+}
+
 test "a mistake in a link is reported with its line" {
   expect complaint("\nlnk a 1") == "2: expected link, flow or path, but found lnk"
   expect complaint(each("link", "link a", "link a 1 2")) == "1: expected link NAME CAPACITY"
@@ -118,7 +123,6 @@ test "a mistake in a flow is reported with its line" {
   expect complaint("flow f demand 1 demand 2") == "1: demand is given twice"
   expect complaint("flow f weight 1") == "1: f has no demand"
   expect complaint("flow f weight 0 demand 1") == "1: a weight has to be above 0"
-  expect complaint("flow f minimum 2 demand 1") == "1: the demand of f is below its minimum"
   expect complaint("flow \u{202e}f demand 1") == "1: a name can't contain a control character"
   expect complaint("link a 1\nflow f demand 1\npath 1 a\nflow f demand 2")
     == "4: there is already a flow named f"

@@ -34,13 +34,12 @@ pub proof fn a_bottleneck_is_a_full_link_on_a_path(
 
 pub proof fn no_guarantee_is_cut(network: Network, fair: Allocation, flow: Size) {
   require is_fair(network, fair), flow < network.flows.size
-  claim network.flows[flow].minimum.value().at_most(fair.rates[flow].value())
 
-  terms = network.flows[flow]
-  ratio.adding_never_lowers(
-    terms.minimum.value(),
-    terms.weight.value().times(fair.levels[flow].value()),
-  )
+  (terms, rate) = (network.flows[flow], fair.rates[flow].value())
+  claim terms.minimum.value().at_most(rate) or rate == terms.demand.value()
+  claim rate.at_most(terms.demand.value())
+
+  ratio.adding_never_lowers(terms.start(), terms.weight.value().times(fair.levels[flow].value()))
 }
 
 pub proof fn a_short_flow_crosses_a_full_link(network: Network, fair: Allocation, flow: Size) {

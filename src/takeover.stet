@@ -2,7 +2,9 @@
 //
 // Filling goes the same way, whatever a link's capacity, until that link is full. So one run with
 // the link unlimited covers every capacity: the link stops holding a flow back once it can carry
-// what it had on it, in that run, when the flow froze.
+// what it had on it, in that run, when the flow froze. Idle guarantees are no load in that run,
+// but there are no rates unless the link can carry them too, so no handover is below what they
+// need.
 part proofs/takeover
 
 import ./allocation { Allocation }
@@ -119,7 +121,8 @@ pub fn handovers(network: Network, link: Size) -> List<Handover> {
 
   ample = network.with_capacity(link, never_full(network, network.links[link]))
   fair = allocation.allocate(ample)
-  found = read_handovers(ample, fair, link)
+  readings = read_handovers(ample, fair, link)
+  found = raised_to(loads.needed(network, network.links[link]), readings)
 
   spec unlimited = Trial { network: ample, fair }
   proof loads.load_rises_with_rates(
@@ -138,6 +141,14 @@ pub fn handovers(network: Network, link: Size) -> List<Handover> {
   found
 }
 
+// The handovers at or below `needed` all tie there, so they go in the file's order.
+fn raised_to(needed: Fraction, take all: List<Handover>) -> List<Handover> {
+  early = all.find_where(handover => needed.is_below(handover.capacity)) else all.size
+  all[..early].sort_by_int(handover => handover.flow)
+  for at in 0..early { all[at].capacity = needed }
+  all
+}
+
 // Replays the filling of one link, and notes its load as each of its flows stops.
 fn read_handovers(network: Network, fair: Allocation, link: Size) -> List<Handover> {
   require link < network.links.size
@@ -151,7 +162,7 @@ fn read_handovers(network: Network, fair: Allocation, link: Size) -> List<Handov
   order = by_rising_level(upgraded, fair.levels)
 
   var found = List<Handover>(), level = Fraction.zero()
-  var load = loads.carried(upgraded, network.minimums())
+  var load = loads.carried(upgraded, network.starting_rates())
   weights: List<Fraction> = network.flows.map(flow => flow.weight)
   var rising = loads.carried(upgraded, weights)
   proof filling_starts(trial, upgraded, weights, order[..0])
@@ -241,20 +252,17 @@ pub fn last_of(all: [Handover]) -> Takeover? {
   Takeover { capacity, links: links.keys().sorted() }
 }
 
-// Returns a capacity that the link's flows can't fill, even at their full demands.
+// Returns a capacity that the link's flows can't fill, even at their full demands, and that
+// carries their guarantees.
 fn never_full(network: Network, link: Link) -> Fraction {
   claim demanded_load(network, link).below(result.value())
   claim loads.guaranteed_load(network, link).below(result.value())
 
   demands = network.flows.map(flow => flow.demand)
-  most = loads.carried(link, demands)
+  (demanded, needed) = (loads.carried(link, demands), loads.needed(network, link))
+  most = if demanded.is_below(needed) { needed } else { demanded }
   proof ratio.laws_of_one(most.value())
   proof ratio.adding_never_lowers(most.value(), ratio.one())
-  proof loads.load_rises_with_rates(
-    link.crossings,
-    network.flows.map(flow => flow.minimum),
-    demands,
-  )
   most.plus(Fraction.whole(1))
 }
 

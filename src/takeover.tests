@@ -35,6 +35,18 @@ test "no link takes over if the last flow is satisfied first" {
   expect last_of(found) == Takeover { capacity: Fraction.whole(104), links: [] }
 }
 
+test "handovers that are raised to what the guarantees need tie, in the file's order" {
+  // Without the idle guarantee, flows 0, 1 and 2 are handed over at 10, 9 and 2.
+  (minimum, expected) = each(
+    ("3/2", ["2 at 2 to []", "3 at 2 to []", "1 at 9 to [2]", "0 at 10 to [1]"]),
+    ("17/2", ["1 at 9 to [2]", "2 at 9 to []", "3 at 9 to []", "0 at 10 to [1]"]),
+    ("999", ["0 at 1999/2 to [1]", "1 at 1999/2 to [2]", "2 at 1999/2 to []", "3 at 1999/2 to []"]),
+  )
+
+  network = parse("{three_flows}\nflow standby minimum {minimum} demand 0\npath 1 shared")
+  expect handovers(network, 0).map(describe) == expected.map(line => "{line}")
+}
+
 test "a link that nothing crosses has no takeover" {
   expect last_of(handovers(parse(three_flows), 3)) is none
 }
@@ -54,6 +66,7 @@ fn expect_as_in_model(plan: Plan, link: Int) {
   expect found.map(handover => Int(handover.flow)).sorted() == plan.flows_on(link)
   for Handover { flow, capacity, next_bottlenecks } in found {
     point = model.read_number("{capacity}")
+    expect plan.with_capacity(link, point).overloaded_links().is_empty()
     expect plan.with_capacity(link, point).solve().rates[flow] == unlimited.rates[flow]
 
     above = plan.with_capacity(link, point.plus(hair)).solve()
@@ -65,7 +78,8 @@ fn expect_as_in_model(plan: Plan, link: Int) {
 
   takeover = last_of(found) else return
   point = model.read_number("{takeover.capacity}")
-  expect point == plan.load(link, unlimited.rates)
+  (load, needed) = (plan.load(link, unlimited.rates), plan.guaranteed(link))
+  expect point == if load.is_below(needed) { needed } else { load }
   expect plan.with_capacity(link, point).solve().rates == unlimited.rates
 }
 
@@ -74,3 +88,7 @@ test "small networks match the model" (sketch: Sketch, link: LinkIndex) {
 }
 
 test "busy networks match the model" { expect_as_in_model(model.random_plan(u64(each(0..30))), 0) }
+
+test "busy networks with idle guarantees match the model" {
+  expect_as_in_model(model.random_plan(u64(each(0..15))).at_night(number(3, 4)), 0)
+}
