@@ -23,6 +23,10 @@ def random_flow(rng, link_names):
     return Flow(rng.randint(1, 10), Fraction(rng.randint(0, 10), 10), rng.randint(1, 100), paths)
 
 
+def start(flow):
+    return min(flow.minimum, flow.demand)
+
+
 def run(capacities, flows, *arguments):
     lines = [f"link {name} {capacity}" for name, capacity in capacities.items()]
     for name, flow in flows.items():
@@ -62,7 +66,7 @@ def checked_rates(capacities, flows):
     """Checks the printed rates against the rules, and every other cell against those rates."""
     flow_table, link_table = run(capacities, flows, "rates", "-").split("\n\n")
     rates = {row[0]: Fraction(row[4]) for row in rows(flow_table)}
-    levels = {name: (rates[name] - flow.minimum) / flow.weight for name, flow in flows.items()}
+    levels = {name: (rates[name] - start(flow)) / flow.weight for name, flow in flows.items()}
 
     link_rows = []
     bottlenecks = {name: [] for name in flows}
@@ -79,7 +83,7 @@ def checked_rates(capacities, flows):
     flow_rows = []
     for name, flow in flows.items():
         rate, named = rates[name], bottlenecks[name]
-        assert flow.minimum <= rate <= flow.demand, name
+        assert start(flow) <= rate <= flow.demand, name
         assert rate == flow.demand or named, name
         flow_rows.append([name, decimal(rate), decimal(flow.demand), listed(named), str(rate)])
 
@@ -107,16 +111,50 @@ def check_changes(counts, table, before, after):
     assert rows(table) == changed["gains"] + changed["loses"]
 
 
+def guaranteed(parts, flows):
+    return sum(part * flows[name].minimum for name, part in parts.items())
+
+
 def handovers(parts, flows, ample):
-    """Returns what an ample link carries as each of its flows freezes, by rising load."""
+    """Returns what an ample link carries as each of its flows freezes, or what its guarantees need
+    if that is more. They're in rising order, with ties in the file's."""
 
     def load_at(level):
         return sum(
-            part * (flows[name].minimum + flows[name].weight * min(level, ample.levels[name]))
+            part * (start(flows[name]) + flows[name].weight * min(level, ample.levels[name]))
             for name, part in parts.items()
         )
 
-    return {name: load_at(ample.levels[name]) for name in sorted(parts, key=ample.levels.get)}
+    needed = guaranteed(parts, flows)
+    points = {name: max(needed, load_at(ample.levels[name])) for name in parts}
+    return {name: points[name] for name in sorted(points, key=points.get)}
+
+
+def check_handovers(table, points, ample, cutoff):
+    assert rows(table) == [
+        [name, decimal(point), listed(ample.bottlenecks[name]), str(point)]
+        for name, point in points.items()
+        if point > cutoff
+    ]
+
+
+def check_night(capacities, day_flows, link):
+    """Every third flow asks for half its minimum, and a standby leaves the link oversold."""
+    flows = {
+        name: flow if at % 3 else flow._replace(demand=flow.minimum / 2)
+        for at, (name, flow) in enumerate(day_flows.items())
+    }
+    flows["standby"] = Flow(1, capacities[link], 0, [(1, [link])])
+    after = checked_rates({**capacities, link: AMPLE}, flows)
+    parts = parts_by_link(capacities, flows)[link]
+    points, needed = handovers(parts, flows, after), guaranteed(parts, flows)
+    assert any(point == needed and after.levels[name] for name, point in points.items())
+    assert max(points.values()) > needed
+
+    report = run(capacities, flows, "upgrade", "-", link, str(AMPLE))
+    _, today, _, _, handover_table, _ = report.split("\n\n")
+    assert today.startswith(f"Today, guarantees overload {link}: they need {needed}, and it has")
+    check_handovers(handover_table, points, after, capacities[link])
 
 
 def main():
@@ -136,11 +174,7 @@ def main():
     check_changes(counts, change_table, before, after)
 
     points = handovers(parts_by_link(capacities, flows)[busiest], flows, after)
-    assert rows(handover_table) == [
-        [name, decimal(point), listed(after.bottlenecks[name]), str(point)]
-        for name, point in points.items()
-        if point > capacities[busiest]
-    ]
+    check_handovers(handover_table, points, after, capacities[busiest])
 
     # The takeover's capacity is enough, and a hair less holds back the flows that it says are last.
     takeover = Fraction(re.search(r"\(exactly (\d+/\d+)\)", conclusion)[1])
@@ -159,6 +193,8 @@ def main():
         f"the last flows that {busiest} held back are satisfied.\n"
         f"More than that on {busiest} changes no rate.\n"
     )
+
+    check_night(capacities, flows, busiest)
 
 
 main()
