@@ -42,6 +42,16 @@ pub proof fn no_guarantee_is_cut(network: Network, fair: Allocation, flow: Size)
   ratio.adding_never_lowers(terms.start(), terms.weight.value().times(fair.levels[flow].value()))
 }
 
+// Were every customer to use all of its guarantee at once, each link could still carry that.
+pub proof fn no_link_with_rates_is_oversold(network: Network, fair: Allocation, link: Size) {
+  require is_fair(network, fair), link < network.links.size
+
+  minimums = network.flows.map(flow => flow.minimum)
+  claim traffic.on_link(network.flows, link, minimums).at_most(network.links[link].capacity.value())
+
+  traffic.load_is_what_paths_send(network, link, minimums)
+}
+
 pub proof fn a_short_flow_crosses_a_full_link(network: Network, fair: Allocation, flow: Size) {
   require is_fair(network, fair), flow < network.flows.size
   require fair.rates[flow].value().below(network.flows[flow].demand.value())

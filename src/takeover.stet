@@ -93,14 +93,22 @@ spec fn is_next_at(all: [Handover], capacity: Ratio, link: Size) -> Bool {
   }
 }
 
-// There's one for each flow that crosses the link, by rising capacity.
+// There's one for each flow that crosses the link, and they're in order.
 pub spec fn are_in_turn(link: Link, all: [Handover]) -> Bool {
   (every crossing in link.crossings { all.any(handover => handover.flow == crossing.flow) })
-    and every j, later in all {
-      crosses(later.flow, link.crossings) and every i in 0..j {
-        all[i].flow != later.flow and all[i].capacity.value().at_most(later.capacity.value())
-      }
+    and (every handover in all { crosses(handover.flow, link.crossings) })
+    and is_rising(all)
+}
+
+// No flow is repeated. They go by rising capacity, with ties in the file's order.
+spec fn is_rising(all: [Handover]) -> Bool {
+  every j, later in all {
+    every i in 0..j {
+      all[i].flow != later.flow
+        and all[i].capacity.value().at_most(later.capacity.value())
+        and if all[i].capacity.value() == later.capacity.value() { all[i].flow < later.flow }
     }
+  }
 }
 
 pub spec fn last_capacity(all: [Handover]) -> Ratio {
@@ -121,8 +129,10 @@ pub fn handovers(network: Network, link: Size) -> List<Handover> {
 
   ample = network.with_capacity(link, never_full(network, network.links[link]))
   fair = allocation.allocate(ample)
-  readings = read_handovers(ample, fair, link)
-  found = raised_to(loads.needed(network, network.links[link]), readings)
+  var found = read_handovers(ample, fair, link)
+  spec readings = found
+  needed = loads.needed(network, network.links[link])
+  raise_to(needed, edit found)
 
   spec unlimited = Trial { network: ample, fair }
   proof loads.load_rises_with_rates(
@@ -134,7 +144,10 @@ pub fn handovers(network: Network, link: Size) -> List<Handover> {
   // No flow is above its demand, so the link isn't full.
   prove is_unlimited(network, link, unlimited)
   prove every handover in found { is_handover(network, link, handover) } by {
-    reading_is_right(network, link, unlimited, handover)
+    if readings.first_where(reading => is_raised(handover, reading, needed.value()))
+        is some(reading) {
+      reading_is_right(network, link, unlimited, reading, handover)
+    }
   }
 
   proof last_handover_is_takeover(network, link, found)
@@ -142,11 +155,18 @@ pub fn handovers(network: Network, link: Size) -> List<Handover> {
 }
 
 // The handovers at or below `needed` all tie there, so they go in the file's order.
-fn raised_to(needed: Fraction, take all: List<Handover>) -> List<Handover> {
+fn raise_to(needed: Fraction, edit all: List<Handover>) {
+  proved require is_rising(all)
+  claim is_rising(all)
+  claim every handover in all {
+    (old all).any(reading => is_raised(handover, reading, needed.value()))
+  }
+
+  claim every reading in old all { all.any(handover => handover.flow == reading.flow) }
+
   early = all.find_where(handover => needed.is_below(handover.capacity)) else all.size
   all[..early].sort_by_int(handover => handover.flow)
   for at in 0..early { all[at].capacity = needed }
-  all
 }
 
 // Replays the filling of one link, and notes its load as each of its flows stops.
@@ -162,10 +182,11 @@ fn read_handovers(network: Network, fair: Allocation, link: Size) -> List<Handov
   order = by_rising_level(upgraded, fair.levels)
 
   var found = List<Handover>(), level = Fraction.zero()
-  var load = loads.carried(upgraded, network.starting_rates())
+  starts = network.starting_rates()
+  var load = loads.carried(upgraded, starts)
   weights: List<Fraction> = network.flows.map(flow => flow.weight)
   var rising = loads.carried(upgraded, weights)
-  proof filling_starts(trial, upgraded, weights, order[..0])
+  proof filling_starts(trial, upgraded, starts, weights, order[..0])
   for at, flow in order {
     invariant level.value() == if at == 0 { ratio.zero() } else { trial.level(order[at - 1]) }
     invariant load.value() == trial.load_by(upgraded, level.value())
@@ -212,24 +233,31 @@ fn speeds_on(network: Network, link: Link) -> List<Fraction> {
   speeds
 }
 
-// Returns the flows that cross the link, in the order that they stop.
+// Returns the flows that cross the link, in the order that they stop, with ties in the file's.
 fn by_rising_level(link: Link, levels: [Fraction]) -> List<Size> {
   proved require every crossing in link.crossings { crossing.flow < levels.size }
   claim is_stopping_order(link, levels, result)
 
   var flows = Set.of(link.crossings.map(crossing => crossing.flow)).keys()
-  flows.sort_with((a, b) => levels[a].is_below(levels[b]))
+  flows.sort_with((a, b) => stops_sooner(levels, a, b))
 
   // The sort's own claim needs comparisons that can't run out of memory, so the order is checked.
   for at, flow in flows {
     invariant every j in 0..at {
-      every i in 0..j { levels[flows[i]].value().at_most(levels[flows[j]].value()) }
+      every i in 0..j { stops_before(levels, flows[i], flows[j]) }
     }
 
-    if at > 0 and levels[flow].is_below(levels[flows[at - 1]]) { panic("the flows are sorted") }
+    if at > 0 and not stops_sooner(levels, flows[at - 1], flow) { panic("the flows are sorted") }
   }
 
   flows
+}
+
+fn stops_sooner(levels: [Fraction], a: Size, b: Size) -> Bool {
+  claim result == stops_before(levels, a, b)
+
+  order = levels[a].compare(levels[b])
+  order < 0 or (order == 0 and a < b)
 }
 
 // Returns none if no flow crosses the link.

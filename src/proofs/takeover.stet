@@ -14,15 +14,28 @@ spec fn is_read_from(unlimited: Trial, link: Link, handover: Handover) -> Bool {
     and unlimited.fair.bottlenecks.get(handover.flow) == handover.next_bottlenecks
 }
 
-proof fn reading_is_right(network: Network, link: Int, unlimited: Trial, handover: Handover) {
+// The handover is the reading, but no lower than `needed`.
+spec fn is_raised(handover: Handover, reading: Handover, needed: Ratio) -> Bool {
+  handover.flow == reading.flow
+    and identical(handover.next_bottlenecks, reading.next_bottlenecks)
+    and handover.capacity.value()
+      == if reading.capacity.value().below(needed) { needed } else { reading.capacity.value() }
+}
+
+proof fn reading_is_right(
+  network: Network,
+  link: Int,
+  unlimited: Trial,
+  reading: Handover,
+  handover: Handover,
+) {
   require is_unlimited(network, link, unlimited)
-  require is_read_from(unlimited, network.links[link], handover)
+  require is_read_from(unlimited, network.links[link], reading)
+  require is_raised(handover, reading, loads.guaranteed_load(network, network.links[link]))
   claim is_handover(network, link, handover)
 
   flow = handover.flow
   point = handover.capacity.value()
-  load_starts_at_guarantees(unlimited, network.links[link])
-  trials.load_by_rises(unlimited, network.links[link], ratio.zero(), unlimited.level(flow))
   prove every trial: Trial {
     if trial.is_of(network, link) {
       (if trial.capacity(link).below(point) {
@@ -35,6 +48,8 @@ proof fn reading_is_right(network: Network, link: Int, unlimited: Trial, handove
         }
     }
   } by {
+    // No trial is below what the guarantees need, so raising the reading to that passes none.
+    prove fits_guarantees(network, link, trial.capacity(link))
     compare_with_unlimited(network, link, unlimited, trial, flow)
     trials.rates_follow_levels(network, link, trial, unlimited, flow)
     if point.below(trial.capacity(link)) { same_bottlenecks(network, link, unlimited, trial, flow) }
@@ -180,10 +195,13 @@ proof fn last_handover_is_takeover(network: Network, link: Int, all: [Handover])
 
 spec fn is_stopping_order(link: Link, levels: [Fraction], order: [Size]) -> Bool {
   (every crossing in link.crossings { order.has(crossing.flow) }) and every j, flow in order {
-    crosses(flow, link.crossings) and every i in 0..j {
-      order[i] != flow and loads.value_at(levels, order[i]).at_most(loads.value_at(levels, flow))
-    }
+    crosses(flow, link.crossings) and every i in 0..j { stops_before(levels, order[i], flow) }
   }
+}
+
+spec fn stops_before(levels: [Fraction], a: Size, b: Size) -> Bool {
+  (first, second) = (loads.value_at(levels, a), loads.value_at(levels, b))
+  first.below(second) or (first == second and a < b)
 }
 
 spec fn weight_if(network: Network, flow: Size, counts: Bool) -> Ratio {
@@ -220,38 +238,35 @@ proof fn crossing_adds_speed(network: Network, crossings: [Crossing], at: Int, f
   ratio.laws_of_zero(crossing.part.value())
 }
 
-proof fn load_starts_at_guarantees(trial: Trial, link: Link) {
-  flows = trial.network.flows
-
-  require every crossing in link.crossings { crossing.flow < flows.size }
-
-  claim trial.load_by(link, ratio.zero()) == loads.guaranteed_load(trial.network, link)
-
-  prove every crossing in link.crossings {
-    trial.rate_by(crossing.flow, ratio.zero()) == flows[crossing.flow].minimum.value()
-  } by {
-    ratio.laws_of_zero(flows[crossing.flow].weight.value())
-    ratio.laws_of_zero(flows[crossing.flow].minimum.value())
-  }
-
-  minimums = flows.map(flow => flow.minimum)
-  totals.are_equal(
-    link.crossings,
-    flow => trial.rate_by(flow, ratio.zero()),
-    flow => loads.value_at(minimums, flow),
-  )
-}
-
-proof fn filling_starts(trial: Trial, link: Link, weights: [Fraction], stopped: [Size]) {
+proof fn filling_starts(
+  trial: Trial,
+  link: Link,
+  starts: [Fraction],
+  weights: [Fraction],
+  stopped: [Size],
+) {
   flows = trial.network.flows
 
   require every crossing in link.crossings { crossing.flow < flows.size }, stopped.is_empty()
+  require every at, flow in flows { loads.value_at(starts, at) == flow.start() }
   require every at, flow in flows { loads.value_at(weights, at) == flow.weight.value() }
 
-  claim trial.load_by(link, ratio.zero()) == loads.guaranteed_load(trial.network, link)
+  claim trial.load_by(link, ratio.zero()) == loads.load(link.crossings, starts)
   claim speed_without(trial.network, link, stopped) == loads.load(link.crossings, weights)
 
-  load_starts_at_guarantees(trial, link)
+  prove every crossing in link.crossings {
+    trial.rate_by(crossing.flow, ratio.zero()) == flows[crossing.flow].start()
+  } by {
+    ratio.laws_of_zero(flows[crossing.flow].weight.value())
+    ratio.laws_of_zero(flows[crossing.flow].start())
+  }
+
+  totals.are_equal(
+    link.crossings,
+    flow => trial.rate_by(flow, ratio.zero()),
+    flow => loads.value_at(starts, flow),
+  )
+
   network = trial.network
   totals.are_equal(
     link.crossings,
@@ -292,7 +307,7 @@ proof fn filling_advances(
     } else {
       ratio.products_distribute(terms.weight.value(), low, rise)
       ratio.sums_associate(
-        terms.minimum.value(),
+        terms.start(),
         terms.weight.value().times(low),
         terms.weight.value().times(rise),
       )
@@ -339,7 +354,10 @@ proof fn readings_are_in_turn(trial: Trial, link: Link, order: [Size], found: [H
   claim are_in_turn(link, found)
 
   prove every j in 0..found.size {
-    every i in 0..j { found[i].capacity.value().at_most(found[j].capacity.value()) }
+    every i in 0..j {
+      found[i].capacity.value().below(found[j].capacity.value())
+        or (found[i].capacity.value() == found[j].capacity.value() and order[i] < order[j])
+    }
   } by {
     trials.load_by_rises(trial, link, trial.level(order[i]), trial.level(order[j]))
   }
