@@ -289,7 +289,6 @@ fn never_full(network: Network, link: Link) -> Fraction {
   demands = network.flows.map(flow => flow.demand)
   (demanded, needed) = (loads.carried(link, demands), loads.needed(network, link))
   most = if demanded.is_below(needed) { needed } else { demanded }
-  proof ratio.laws_of_one(most.value())
   proof ratio.adding_never_lowers(most.value(), ratio.one())
   most.plus(Fraction.whole(1))
 }

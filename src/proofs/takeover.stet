@@ -303,7 +303,6 @@ proof fn filling_advances(
     prove low.at_most(high)
     if stopped.has(flow) {
       ratio.laws_of_zero(rise)
-      ratio.laws_of_zero(trial.rate_by(flow, low))
     } else {
       ratio.products_distribute(terms.weight.value(), low, rise)
       ratio.sums_associate(
