@@ -6,8 +6,8 @@ less. All the rates then rise together, each in proportion to its weight, and a 
 meets its demand or a link that it crosses is full.
 
 Other flows share the part of a guarantee that is left idle. But its customer may use it at any
-moment, so every minimum counts in full toward an overload, and no capacity that an upgrade names
-for a link is below what its guarantees need.
+moment, so every minimum counts in full toward an overload, and no handover or takeover capacity in
+an upgrade is below what the link's guarantees need.
 
 Build it with `stet release -o out/fairshare`.
 
@@ -74,8 +74,8 @@ A decimal that had to be rounded begins with `~`. Give `-` as the file to read s
     Beyond a capacity of 12.650 (exactly 253/20), link east takes over.
     More than that on west changes no rate.
 
-If no flow has a use for more than the link's guarantees need, the line that begins "Beyond" is
-instead, for example, `The guarantees on west need a capacity of 8.`
+If that takeover capacity is just what the link's guarantees need, the line that begins "Beyond"
+becomes, for example, `The guarantees on west need a capacity of 8.`
 
 ## Exit codes
 
@@ -90,12 +90,14 @@ instead, for example, `The guarantees on west need a capacity of 8.`
 ## What's proved, checked and tested
 
 The proofs begin at the words of the file's lines, and end at the numbers and lists that go into a
-report. They're about runs that finish, and don't rule out a crash. Rates are *fair* if they keep
+report. They're about runs that finish, and don't rule out a crash. Guarantees always count in
+full, whatever the demands. Rates are *fair* if the guarantees fit on every link, and the rates keep
 all the rules under "Checked on every run".
 
 **Proved:**
 - A file that is accepted gives a network with just the links, flows and paths that its lines
   declare, and with the exact numbers written there. Each flow's fractions add up to 1.
+- A file that declares no flow is never accepted.
 - A link's load is what the flows' paths send over it.
 - Adding, subtracting, multiplying, dividing and comparing fractions gives exact answers, whether or
   not they're in lowest terms. The common divisors that they cancel come from a library, and are
@@ -114,7 +116,8 @@ all the rules under "Checked on every run".
   up, the flow's rate doesn't change, and above it, its bottlenecks are exactly the next ones that
   are given.
 - The handovers that are listed are all those above the lower of today's and the proposed capacity,
-  by rising capacity. The links that take over are the next bottlenecks of the last handovers.
+  by rising capacity, with ties in the file's order. The links that take over are the next
+  bottlenecks of the last handovers.
 
 The takeover and the handovers are worked out from one set of rates that passed the check below,
 and from a sort whose order is checked on every call.
@@ -125,7 +128,7 @@ it ever refused, the command would crash and print no rates.
 - Every flow gets at least its minimum or its demand, whichever is less, and at most its demand.
 - A flow has a bottleneck exactly when it is short of its demand. Its bottlenecks are all the
   exactly full links that it crosses where no flow gets more than it does, counting the rate above
-  the minimum per unit of weight. Each is named once, in the file's order.
+  the minimum, if any, per unit of weight. Each is named once, in the file's order.
 - A short flow could only get more at the cost of a flow that gets no more than it does, counted in
   the same way.
 
@@ -135,9 +138,11 @@ it ever refused, the command would crash and print no rates.
 - Splitting the file into lines and words, accepting every good file, and refusing the other
   mistakes in one, such as a repeated flow name.
 - That exact numbers are printed in lowest terms.
-- Reading the command line, and turning the results into text and exit codes. All that both commands
-  print is compared with the model on generated networks. A script checks every cell of their tables
-  for 8,000 flows with Python's fractions, and tries the takeover capacity and a hair less.
+- Reading the command line, and turning the results into text and exit codes, including the choice
+  of an upgrade's closing sentence. All that both commands print is compared with the model on
+  generated networks. A script checks every cell of their tables for 8,000 flows with Python's
+  fractions, and tries the takeover capacity and a hair less. It checks the rates and handovers
+  again with idle guarantees.
 
 Exact rates get longer as bottlenecks depend on each other, and that sets the time. On random
 networks with small whole weights, `rates` took 0.1 s for 200 links and 5,000 flows, 1 s for 1,000
