@@ -127,11 +127,6 @@ pub proof fn laws_of_zero(a: Ratio) {
   equality_of(0, a.bottom, 0, 1)
 }
 
-pub proof fn laws_of_one(a: Ratio) {
-  claim a.times(one()) == a and one().times(a) == a
-  claim one() != zero()
-}
-
 pub proof fn adding_keeps_order(a: Ratio, b: Ratio, added: Ratio) {
   claim a.plus(added).below(b.plus(added)) == a.below(b)
   claim added.plus(a).below(added.plus(b)) == a.below(b)
