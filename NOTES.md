@@ -6,7 +6,7 @@ None.
 ## Rules that must always hold
 1. No link ever carries more than its capacity.
 2. Every flow gets at least its minimum or its demand, whichever is less, and never more than its
-   demand.
+   demand. A flow that a failure cuts off gets 0, and rules 2 to 5 leave it out.
 3. A flow left short of its demand crosses a link that is exactly full, and that link is named.
 4. Shares are fair: on a flow's bottleneck, no other flow gets more above its minimum, per unit of
    weight.
@@ -15,6 +15,10 @@ None.
 6. Rates are exact. A rounded number is marked, and is never used in a calculation.
 7. An upgrade's takeover capacity carries the link's guarantees in full. More changes no rate, and
    any less holds a flow back or can't carry them.
+8. A link that's down carries nothing, and flows with a path left get the fair rates of the rerouted
+   network.
+9. No guarantee is lost silently.
+10. Each survey row agrees with `fail` for that name.
 
 ## Other rules
 - A guarantee is a head start, and not a floor: rate = minimum + weight × level. A flow with a large
@@ -23,8 +27,13 @@ None.
   guarantee that it leaves idle is no load, and other flows share that capacity.
 - A link is one pool of capacity. For two directions, declare two links.
 - A path that lists a link twice loads it twice.
-- A path with a fraction of 0 carries nothing, so its links can't hold the flow back.
-- A link may have a capacity of 0, and may be declared after the paths that use it.
+- A path with a fraction of 0 carries nothing, so its links can't hold the flow back, unless a
+  failure makes it the flow's standby.
+- A link may have a capacity of 0, and may be declared after the paths and groups that use it.
+- A group may stand wherever a link may, even among a flow's paths. Its members are links, and never
+  other groups. A link may be in several groups, and a repeat counts once.
+- A group that shares its name with a link is refused at the group's line, whichever comes first. A
+  flow may share its name with either.
 - A weight of 0 is refused, since such a flow would stay short without meeting a full link.
 - Names are case-sensitive and can't contain control characters. No two links share a name, nor do
   two flows. Names that only look alike, such as two encodings of ü, are different.
@@ -32,7 +41,7 @@ None.
   comment. A form feed at either end of a line is white space.
 - Only one mistake in a file is reported, with its line.
 - A file that declares no flow is refused. A mistake on one of its lines is reported in preference
-  to that, and a wrong link name on the command line isn't.
+  to that, and a wrong name on the command line isn't.
 - If several links fill at the moment that a flow freezes, all are named, in the file's order. A
   link that fills later isn't that flow's bottleneck, and a flow that meets its demand has none.
 - Decimals have three places, and a half rounds up.
@@ -51,3 +60,9 @@ None.
   says that, and names no link that takes over.
 - If the guarantees overload a link today and the upgrade cures that, the report names the overload,
   gives the new rates in place of gains and losses, and exits with 0.
+- A standby is the first surviving path, even if it has a link with a capacity of 0.
+- `fail` reports the first unknown name on its command line, in preference to any overload.
+- An overload before any failure is refused, even if the failure would cure it.
+- A flow that is rerouted, but keeps its rate, counts as unchanged and isn't listed.
+- Failures that overload have no rate lost, so a survey orders them by guarantees lost alone.
+- If a report can't be written, the exit code says that, and not that a guarantee is lost.
