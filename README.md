@@ -17,12 +17,15 @@ Build it with `stet release -o out/fairshare`.
     link west 10
     link core 12
     link spare 5
+    group duct west core
 
     flow video weight 2 minimum 2 demand 20
       path 3/4 west core
       path 1/4 spare
 
 - `link NAME CAPACITY` declares a link. A name is any one word.
+- `group NAME LINK...` names one or more links that fail together, such as those in one duct. Its
+  name can't be that of a link or another group. `rates` and `upgrade` ignore groups.
 - `flow NAME` takes a `demand`, and optionally a `weight` (1) and a `minimum` (0), in any order.
 - `path FRACTION LINK...` sends that fraction of the flow above it over those links. A flow's
   fractions have to add up to exactly 1.

@@ -400,6 +400,18 @@ test "a mistake on a line is reported in preference to there being no flow" with
   })
 }
 
+test "rates and upgrade ignore a group, unless it has a mistake" with scenarios {
+  (command, plain) = (each("rates -", "upgrade - a 20"), "flow x demand 1\n  path 1 a\n")
+  with_tool(() => {
+    expect run_command(command, input: "link a 10\ngroup g a\n{plain}")
+      == run_command(command, input: "link a 10\n{plain}")
+    expect run_command(command, input: "link a 10\ngroup a a\n{plain}")
+      == refused("line 2: there is also a link named a")
+    expect run_command("upgrade - g 20", input: "link a 10\ngroup g a\n{plain}")
+      == refused("there is no link named g")
+  })
+}
+
 test "a damaged file is answered or refused, and never crashes the tool" (
   position: u16,
   new_byte: u8?,

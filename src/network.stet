@@ -19,8 +19,15 @@ pub data Crossing { flow: Size, part: Positive }
 
 pub data Link { name: Text, capacity: Fraction, crossings: List<Crossing> = [] }
 
-// The flows are shared with the copies that an upgrade makes.
-pub type Network { pub readonly links: List<Link>, pub readonly flows: Frozen<List<Flow>> }
+// Links that fail together. One may be listed more than once.
+pub data Group { name: Text, links: List<Size> }
+
+// The flows and groups are shared with the copies that an upgrade makes.
+pub type Network {
+  pub readonly links: List<Link>,
+  pub readonly flows: Frozen<List<Flow>>,
+  pub readonly groups: Frozen<List<Group>>,
+}
   where every link in links {
     every crossing in link.crossings { crossing.flow < flows.size }
   }
@@ -94,10 +101,15 @@ pub fn Flow.rate_at(self, level: Fraction) -> Fraction {
 }
 
 // Works out each link's crossings from the flows' paths.
-pub fn Network.new(take links: List<Link>, take flows: List<Flow>) -> Network {
+pub fn Network.new(
+  take links: List<Link>,
+  take flows: List<Flow>,
+  take groups: List<Group>,
+) -> Network {
   proved require every link in links { link.crossings.is_empty() }
   proved require every flow in flows { sum_of_fractions(flow.paths) == ratio.one() }
   claim identical(result.flows, flows) and are_same_links(result.links, old links)
+  claim identical(result.groups, groups)
 
   for position, flow in flows {
     invariant every at, link in links {
@@ -110,7 +122,7 @@ pub fn Network.new(take links: List<Link>, take flows: List<Flow>) -> Network {
     add_paths(edit links, position, flow.paths)
   }
 
-  Network { links, flows: Frozen.of(flows) }
+  Network { links, flows: Frozen.of(flows), groups: Frozen.of(groups) }
 }
 
 // Only their crossings may differ.
@@ -178,7 +190,7 @@ pub fn Network.with_capacity(self, link: Size, capacity: Fraction) -> Network {
 
   var links = copy @links
   links[link].capacity = capacity
-  Network { links, flows: @flows }
+  Network { links, flows: @flows, groups: @groups }
 }
 
 pub fn Network.minimums(self) -> List<Fraction> { @flows.map(flow => flow.minimum) }

@@ -2,7 +2,7 @@
 part meaning
 
 import ./fraction { Fraction, Positive }
-import ./network { Flow, Link, Network, Path, sum_of_fractions }
+import ./network { Flow, Group, Link, Network, Path, sum_of_fractions }
 import ./ratio { Ratio }
 
 pub data InvalidLine { number: Int, problem: Text }
@@ -15,11 +15,12 @@ type FlowLines { heading: Line, paths: List<Line> = [] }
 
 type FlowOption = weight | minimum | demand
 
-// The links, and the lines that are still to be read for each flow.
+// The links, and the lines that are still to be read for each flow and group.
 type Outline {
   links: List<Link> = [],
   positions: Map<Text, Size> = Map(),  // of each link, by its name
   flows: List<FlowLines> = [],
+  groups: List<Line> = [],
 }
 
 pub fn decode(bytes: [u8]) -> Str {
@@ -34,10 +35,11 @@ pub fn parse(text: Str) -> Network {
     split_lines(text) returns lines and describes(lines, result.links, result.flows)
   }
 
-  // Flows are read last, so that a path may use a link that is declared below it.
+  // Flows and groups are read last, so that they may use a link that is declared below them.
   outline = read_outline(split_lines(text))
   flows = read_flows(outline)
-  Network.new(outline.links, flows)
+  groups = read_groups(outline)
+  Network.new(outline.links, flows, groups)
 }
 
 spec fn is_index(positions: Map<Text, Size>, links: [Link]) -> Bool {
@@ -80,12 +82,13 @@ fn read_outline(take lines: List<Line>) -> Outline {
         outline.positions[link.name] = outline.links.size
         outline.links.push(link)
       }
+      "group" => outline.groups.push(line)
       "flow" => outline.flows.push(FlowLines { heading: line })
       "path" => {
         if outline.flows.is_empty() { fail line.invalid("a path has to come after its flow") }
         outline.flows[outline.flows.size - 1].paths.push(line)
       }
-      else => fail line.invalid("expected link, flow or path, but found {line.keyword}")
+      else => fail line.invalid("expected link, group, flow or path, but found {line.keyword}")
     }
   }
 
@@ -122,6 +125,25 @@ fn read_flows(outline: Outline) -> List<Flow> {
   }
 
   flows
+}
+
+fn read_groups(outline: Outline) -> List<Group> {
+  var groups = List<Group>(), names = Set<Text>()
+  for line in outline.groups {
+    group = parse_group(line, outline)
+    if outline.positions.has(group.name) {
+      fail line.invalid("there is also a link named {group.name}")
+    }
+
+    if names.has(group.name) {
+      fail line.invalid("there is already a group named {group.name}")
+    }
+
+    names.add(group.name)
+    groups.push(group)
+  }
+
+  groups
 }
 
 fn parse_paths(lines: [Line], outline: Outline) -> List<Path> {
@@ -219,13 +241,22 @@ fn parse_path(line: Line, outline: Outline) -> Path {
   claim if succeeds { is_path(line, result, outline.links) }
 
   if line.words.size < 2 { fail line.invalid("expected path FRACTION LINK...") }
-  share = line.quantity(line.words[0])
+  Path { fraction: line.quantity(line.words[0]), links: listed_links(line, outline) }
+}
+
+fn parse_group(line: Line, outline: Outline) -> Group {
+  if line.words.size < 2 { fail line.invalid("expected group NAME LINK...") }
+  Group { name: line.new_name(line.words[0]), links: listed_links(line, outline) }
+}
+
+// The links that a path names after its fraction, or a group after its name.
+fn listed_links(line: Line, outline: Outline) -> List<Size> {
   var links = List<Size>()
   for name in line.words[1..] {
     links.push(outline.positions.get(name) else fail line.invalid("there is no link named {name}"))
   }
 
-  Path { fraction: share, links }
+  links
 }
 
 fn Line.quantity(self, word: Str) -> Fraction {

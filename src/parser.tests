@@ -109,7 +109,7 @@ test "a demand may be below its minimum, and both are kept" {
 }
 
 test "a mistake in a link is reported with its line" {
-  expect complaint("\nlnk a 1") == "2: expected link, flow or path, but found lnk"
+  expect complaint("\nlnk a 1") == "2: expected link, group, flow or path, but found lnk"
   expect complaint(each("link", "link a", "link a 1 2")) == "1: expected link NAME CAPACITY"
   expect complaint("link a -1") == "1: expected a number such as 10, 2.5 or 1/3, but found -1"
   expect complaint("link a 1\nlink a 2") == "2: there is already a link named a"
@@ -137,4 +137,23 @@ test "paths have to carry all of a flow's traffic, over known links" {
   expect complaint(start + "path 1 a\npath 1 a") == "2: the paths of f add up to 2, and not to 1"
   expect complaint(start + "path 1") == "3: expected path FRACTION LINK..."
   expect complaint(start + "path 1 a\npath 0 b") == "4: there is no link named b"
+}
+
+test "a group may stand wherever a link may, and changes no link or flow" {
+  var lines = copy declarations[..]
+  lines.insert(each(0..=declarations.size), "group f b a b\ngroup other a")
+  (grouped, plain) = (parse(lines.join("\n")), parse(declarations.join("\n")))
+  expect grouped.groups[..]
+    == [Group { name: "f", links: [1, 0, 1] }, Group { name: "other", links: [0] }]
+  expect grouped.links == plain.links and grouped.flows == plain.flows
+}
+
+test "a mistake in a group is reported with its line" {
+  expect complaint(each("group", "group g", "group g # a")) == "1: expected group NAME LINK..."
+  expect complaint("link a 1\ngroup g a b") == "2: there is no link named b"
+  expect complaint("link a 1\ngroup g a\ngroup h g") == "3: there is no link named g"
+  expect complaint("link a 1\ngroup g a\ngroup g a") == "3: there is already a group named g"
+  expect complaint("link a 1\ngroup a a") == "2: there is also a link named a"
+  expect complaint("group b a\nlink a 1\nlink b 1") == "1: there is also a link named b"
+  expect complaint("link a 1\ngroup \u{202e}g a") == "2: a name can't contain a control character"
 }
