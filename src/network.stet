@@ -45,6 +45,19 @@ pub spec fn sum_of_fractions(paths: [Path]) -> Ratio {
   sum_of_fractions(paths[..paths.size - 1]).plus(last.fraction.value())
 }
 
+pub fn add_fractions(paths: [Path]) -> Fraction {
+  claim result.value() == sum_of_fractions(paths)
+
+  var total = Fraction.zero()
+  for at, path in paths {
+    invariant total.value() == sum_of_fractions(paths[..at])
+
+    total = total.plus(path.fraction)
+  }
+
+  total
+}
+
 // The part of a flow's rate that its paths send over a link.
 pub spec fn part_on(paths: [Path], link: Int) -> Ratio {
   last = paths.last() else return ratio.zero()
@@ -191,6 +204,13 @@ pub fn Network.with_capacity(self, link: Size, capacity: Fraction) -> Network {
   var links = copy @links
   links[link].capacity = capacity
   Network { links, flows: @flows, groups: @groups }
+}
+
+pub fn Network.with_flows(self, take flows: List<Flow>) -> Network {
+  proved require every flow in flows { sum_of_fractions(flow.paths) == ratio.one() }
+
+  links = @links.map(link => Link { name: link.name, capacity: link.capacity })
+  Network.new(links, flows, copy @groups[..])
 }
 
 pub fn Network.minimums(self) -> List<Fraction> { @flows.map(flow => flow.minimum) }

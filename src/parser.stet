@@ -2,7 +2,7 @@
 part meaning
 
 import ./fraction { Fraction, Positive }
-import ./network { Flow, Group, Link, Network, Path, sum_of_fractions }
+import ./network { Flow, Group, Link, Network, Path, add_fractions, sum_of_fractions }
 import ./ratio { Ratio }
 
 pub data InvalidLine { number: Int, problem: Text }
@@ -156,19 +156,6 @@ fn parse_paths(lines: [Line], outline: Outline) -> List<Path> {
   var paths = List<Path>()
   for line in lines { paths.push(parse_path(line, outline)) }
   paths
-}
-
-fn add_fractions(paths: [Path]) -> Fraction {
-  claim result.value() == sum_of_fractions(paths)
-
-  var total = Fraction.zero()
-  for at, path in paths {
-    invariant total.value() == sum_of_fractions(paths[..at])
-
-    total = total.plus(path.fraction)
-  }
-
-  total
 }
 
 fn split_lines(text: Str) -> List<Line> {
