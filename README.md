@@ -80,14 +80,51 @@ A decimal that had to be rounded begins with `~`. Give `-` as the file to read s
 If that takeover capacity is just what the link's guarantees need, the line that begins "Beyond"
 becomes, for example, `The guarantees on west need a capacity of 8.`
 
+## A failure
+
+`fail FILE NAME...` takes one or more links or groups down together.
+
+- A path survives if none of its links is down. A capacity of 0 isn't down.
+- A flow's surviving paths share all its traffic, in proportion to their fractions. If those are all
+  0, the first surviving path takes everything, as a standby.
+- A flow with no surviving path is cut off. Its rate is 0, and its minimum counts toward no
+  overload. Any minimum above 0 is a lost guarantee, even if it's idle.
+- The other flows follow the usual rules on their new fractions.
+
+Here the group `duct` holds two links:
+
+    $ out/fairshare fail examples/ring.net duct
+    Down: north, spur
+
+    Flows: 1 gaining, 3 losing, 2 cut off, 0 unchanged
+
+    flow    effect       by  before   after  bottleneck                 exact rate
+    backup  gains     3.000   2.000   5.000  spare                      2 -> 5
+    video   loses    ~3.086  10.800  ~7.714  south                      54/5 -> 54/7
+    web     loses    ~1.543   4.400  ~2.857  south                      22/5 -> 20/7
+    mail    loses    ~1.171   4.600  ~3.429  north -> east              23/5 -> 24/7
+    bank    cut off   3.000   3.000   0.000  (demand met) -> (no path)  3 -> 0
+    night   cut off   0.000   0.000   0.000  (demand met) -> (no path)  0 -> 0
+
+    bank loses its guarantee of 5/2
+    night loses its guarantee of 1
+
+    link    load  capacity  full  exact load
+    north  0.000    10.000  down  0
+    south  8.000     8.000  yes   8
+    east   6.000     6.000  yes   6
+    spur   0.000     4.000  down  0
+    spare  5.000     5.000  yes   5
+
 ## Exit codes
 
 | Code | Meaning |
 |-|-|
-| 0 | The report was printed. |
-| 1 | The guarantees, counted in full, overload a link (after the upgrade, if there is one). Each such link is named on standard error, and no rates are printed. |
+| 0 | The report was printed, and no guarantee is lost. |
+| 1 | The guarantees, counted in full, overload a link: for `upgrade` at the new capacity, and for `fail` before or after the failure. Each such link is named on standard error, followed by any guarantees that the failure loses, and no report is printed. |
 | 2 | The command line or the file is wrong, or the file declares no flow or can't be read. |
 | 3 | The output couldn't be written. |
+| 4 | The report was printed, and the failure loses a guarantee. |
 | 141 | The output's reader stopped early, as `head` does. |
 
 ## What's proved, checked and tested

@@ -1,11 +1,12 @@
 import cli
 import io
 import system
-import ./allocation { Overloaded }
+import ./allocation { Allocation, Overloaded }
 import ./fraction { Fraction }
 import ./network { Network }
 import ./parser
 import ./report
+import ./rerouting
 import ./upgrade
 
 // Computes exact weighted fair rates for traffic that shares links. A FILE of - is standard input.
@@ -16,12 +17,18 @@ type Command =
   | rates(file: cli.FileOrDash)  // print each flow's rate and bottleneck
   // show what a new capacity changes
   | upgrade(file: cli.FileOrDash, link: Text, capacity: Fraction)
+  | fail(file: cli.FileOrDash, name: Names)  // show what happens if these links or groups fail
+
+type Names = List<Text> where it.size > 0
 
 Options is cli.Cli { command as "COMMAND" }
 
 const overloaded: u8 = 1
 const bad_input: u8 = 2
 const output_lost: u8 = 3
+const guarantee_lost: u8 = 4
+
+type Report { text: Text, exit_code: u8 = 0 }
 
 type Failure { exit_code: u8, messages: List<Text> }
 
@@ -46,38 +53,68 @@ fn read_network(file: cli.FileOrDash) -> Network {
   network
 }
 
-fn rates_report(network: Network) -> Text {
-  fair = allocation.allocate(network) catch e { fail overload_failure(network, e) }
-  report.rates(network, fair)
+fn fair_rates(network: Network) -> Allocation {
+  allocation.allocate(network) catch e { fail overload_failure(network, e) }
 }
 
-fn upgrade_report(network: Network, link_name: Str, capacity: Fraction) -> Text {
+fn rates_report(network: Network) -> Report {
+  Report { text: report.rates(network, fair_rates(network)) }
+}
+
+fn upgrade_report(network: Network, link_name: Str, capacity: Fraction) -> Report {
   link = network.links.find_where(each_link => each_link.name == link_name)
     else fail failure(bad_input, "there is no link named {link_name}")
   study = upgrade.study(network, link, capacity) catch e {
     fail overload_failure(network.with_capacity(link, capacity), e)
   }
 
-  report.proposal(network, study)
+  Report { text: report.proposal(network, study) }
 }
 
-fn run(command: Command) {
+fn links_named(network: Network, names: [Text]) -> Set<Size> {
+  failures = network.failures()
+  var links = Set<Size>()
+  for name in names {
+    named = failures.first_where(group => group.name == name)
+      else fail failure(bad_input, "there is no link or group named {name}")
+    links.extend(named.links)
+  }
+
+  links
+}
+
+fn outage_report(network: Network, names: [Text]) -> Report {
+  down = links_named(network, names)
+  before = fair_rates(network)
+  after = allocation.allocate(rerouting.reroute(network, down)) catch e {
+    messages = report.overloads(network, e.links) + report.lost_guarantees(network, down)
+    fail Failure { exit_code: overloaded, messages }
+  }
+
+  Report {
+    text: report.outage(network, down, before, after),
+    exit_code: if rerouting.lost_guarantees(network, down).is_empty() { 0 } else { guarantee_lost },
+  }
+}
+
+fn run(command: Command) -> u8 {
   output = match command {
     :rates(file) => rates_report(read_network(file))
     :upgrade(file, link, capacity) => upgrade_report(read_network(file), link, capacity)
+    :fail(file, names) => outage_report(read_network(file), names)
   }
 
-  io.with_stdout(print => print(output)) catch e {
+  io.with_stdout(print => print(output.text)) catch e {
     fail failure(output_lost, "the output is incomplete: {e}")
   }
+
+  output.exit_code
 }
 
 fn main() -> u8 {
   options = cli.read<Options>("fairshare") catch e { return cli.report(e) }
   run(options.command) catch e {
     for message in e.messages { Log.line("fairshare: {system.unquoted_line(message)}") }
-    return e.exit_code
+    e.exit_code
   }
-
-  0
 }

@@ -213,6 +213,11 @@ pub fn Network.with_flows(self, take flows: List<Flow>) -> Network {
   Network.new(links, flows, copy @groups[..])
 }
 
+// All that can fail under one name: each link alone, and then each group.
+pub fn Network.failures(self) -> List<Group> {
+  List.filled_by(@links.size, at => Group { name: @links[at].name, links: [at] }) + @groups[..]
+}
+
 pub fn Network.minimums(self) -> List<Fraction> { @flows.map(flow => flow.minimum) }
 
 pub fn Network.starting_rates(self) -> List<Fraction> {

@@ -5,10 +5,11 @@ import ./allocation { Allocation }
 import ./fraction { Fraction }
 import ./loads { Overload }
 import ./network { Network }
+import ./rerouting
 import ./upgrade { Study }
 
 pub fn rates(network: Network, fair: Allocation) -> Text {
-  rate_table(network, fair) + "\n" + load_table(network, fair)
+  rate_table(network, fair) + "\n" + load_table(network, fair, down: Set())
 }
 
 fn rate_table(network: Network, fair: Allocation) -> Text {
@@ -22,11 +23,11 @@ fn rate_table(network: Network, fair: Allocation) -> Text {
   unicode.format_table(flows, [:left, :right, :right])
 }
 
-fn load_table(network: Network, fair: Allocation) -> Text {
+fn load_table(network: Network, fair: Allocation, down: Set<Size>) -> Text {
   var links: List<List<Text>> = [["link", "load", "capacity", "full", "exact load"]]
   for at, link in network.links {
     load = fair.loads[at]
-    full = if load == link.capacity { "yes" } else { "no" }
+    full = if down.has(at) { "down" } else if load == link.capacity { "yes" } else { "no" }
     links.push([link.name, load.decimal(), link.capacity.decimal(), full, "{load}"])
   }
 
@@ -45,7 +46,7 @@ pub fn proposal(network: Network, study: Study) -> Text {
   link = network.links[study.link]
   var sections: List<Text> = ["Capacity of {link.name}: {link.capacity} -> {study.capacity}\n"]
   match study.before {
-    :fair(before) => sections.push(changes(network, before, study.after))
+    :fair(before) => sections.push(changes(network, before, study.after, down: none))
     :overloaded(found) => {
       today = overloads(network, found).map(line => "Today, {line}.\n").join("")
       sections.push(today + "With the upgrade they fit, and the rates are:\n")
@@ -58,37 +59,68 @@ pub fn proposal(network: Network, study: Study) -> Text {
   sections.join("\n")
 }
 
-// Lists the flows that gain, and then those that lose.
-fn changes(network: Network, before: Allocation, after: Allocation) -> Text {
-  var gains = List<List<Text>>(), losses = List<List<Text>>()
+pub fn outage(network: Network, down: Set<Size>, before: Allocation, after: Allocation) -> Text {
+  var sections: List<Text> = ["Down: {names(network, down.keys().sorted())}\n"]
+  sections.push(changes(network, before, after, down))
+  lost = lost_guarantees(network, down)
+  if not lost.is_empty() { sections.push(lost.join("\n") + "\n") }
+  sections.push(load_table(network, after, down))
+  sections.join("\n")
+}
+
+// Returns a line for each flow.
+pub fn lost_guarantees(network: Network, down: Set<Size>) -> List<Text> {
+  rerouting.lost_guarantees(network, down).map(at => {
+    flow = network.flows[at]
+    "{flow.name} loses its guarantee of {flow.minimum}"
+  })
+}
+
+// Lists the flows that gain, those that lose, and then those that are cut off. An upgrade has no
+// links that are `down`, and doesn't count the flows that are cut off.
+fn changes(network: Network, before: Allocation, after: Allocation, down: Set<Size>?) -> Text {
+  var gains = List<List<Text>>(), losses = List<List<Text>>(), cuts = List<List<Text>>()
   for at, flow in network.flows {
+    if down is some(links) and rerouting.is_cut_off(flow, links) {
+      cells = change_cells(network, at, before, after, "(no path)")
+      cuts.push([flow.name, "cut off", before.rates[at].decimal()] + cells)
+      continue
+    }
+
+    limit = bottleneck(network, after.bottlenecks[at])
     match upgrade.effect(before.rates[at], after.rates[at]) {
       :gains(amount) => gains.push(
-        [flow.name, "gains", amount.decimal()] + change_cells(network, at, before, after)
+        [flow.name, "gains", amount.decimal()] + change_cells(network, at, before, after, limit)
       )
       :loses(amount) => losses.push(
-        [flow.name, "loses", amount.decimal()] + change_cells(network, at, before, after)
+        [flow.name, "loses", amount.decimal()] + change_cells(network, at, before, after, limit)
       )
       :unchanged => {}
     }
   }
 
-  unchanged = network.flows.size - gains.size - losses.size
-  summary = "Flows: {gains.size} gaining, {losses.size} losing, {unchanged} unchanged\n"
+  unchanged = network.flows.size - gains.size - losses.size - cuts.size
+  cut_off = if down is none { "" } else { "{cuts.size} cut off, " }
+  summary = "Flows: {gains.size} gaining, {losses.size} losing, {cut_off}{unchanged} unchanged\n"
   if unchanged == network.flows.size { return summary }
 
   heading: List<Text> = ["flow", "effect", "by", "before", "after", "bottleneck", "exact rate"]
-  rows = [heading] + gains + losses
+  rows = [heading] + gains + losses + cuts
   summary + "\n" + unicode.format_table(rows, [:left, :left, :right, :right, :right])
 }
 
-fn change_cells(network: Network, flow: Int, before: Allocation, after: Allocation) -> List<Text> {
+fn change_cells(
+  network: Network,
+  flow: Int,
+  before: Allocation,
+  after: Allocation,
+  limit: Str,
+) -> List<Text> {
   was = bottleneck(network, before.bottlenecks[flow])
-  now = bottleneck(network, after.bottlenecks[flow])
   [
     before.rates[flow].decimal(),
     after.rates[flow].decimal(),
-    if was == now { now } else { "{was} -> {now}" },
+    if was == limit { was } else { "{was} -> {limit}" },
     "{before.rates[flow]} -> {after.rates[flow]}",
   ]
 }

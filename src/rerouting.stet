@@ -1,4 +1,4 @@
-// Where traffic goes while some links are down.
+// Where traffic goes while some links are down, and which guarantees that costs.
 import ./fraction { Fraction, Positive }
 import ./network { Flow, Network, Path, add_fractions }
 
@@ -10,6 +10,16 @@ pub fn reroute(network: Network, down: Set<Size>) -> Network {
 
 pub fn is_cut_off(flow: Flow, down: Set<Size>) -> Bool {
   not flow.paths.any(path => survives(path, down))
+}
+
+// The flows that are cut off and have a minimum, even an idle one, in the file's order.
+pub fn lost_guarantees(network: Network, down: Set<Size>) -> List<Size> {
+  var lost = List<Size>()
+  for at, flow in network.flows {
+    if is_cut_off(flow, down) and not flow.minimum.is_zero() { lost.push(at) }
+  }
+
+  lost
 }
 
 fn survives(path: Path, down: Set<Size>) -> Bool { not path.links.any(link => down.has(link)) }
