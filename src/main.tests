@@ -524,6 +524,28 @@ test "all that is printed for a network full of ties matches the model" with sce
   with_tool(() => expect_as_in_model(plan, 0, plan.capacities[0].times(number(2))))
 }
 
+test "all that is printed for a failure in a small network matches the model" (
+  sketch: Sketch,
+  first: LinkIndex,
+  second: LinkIndex,
+) with scenarios {
+  plan = sketch.plan()
+  with_tool(() => {
+    expect run_command("fail - l{first} l{second}", input: plan.file())
+      == model_output.outage(plan, [first, second])
+  })
+}
+
+test "all that is printed for a failure in a mesh matches the model" with scenarios {
+  set_time_limit(120s)
+  plan = model.random_mesh(u64(each(0..80)))
+  with_tool(() => {
+    expect run_command("fail - l0", input: plan.file()) == model_output.outage(plan, [0])
+    expect run_command("fail - g1 l2", input: plan.file())
+      == model_output.outage(plan, plan.groups[1] + [2])
+  })
+}
+
 test "input that can't be used exits with 2" with scenarios {
   with_tool(() => {
     expect run_command("rates x") == refused("\"x\": no such file or folder")

@@ -80,7 +80,7 @@ pub data Sketch { capacities: [Amount; link_count], flows: FlowSketches }
 
 pub data Path { fraction: Number, links: List<Int> }
 pub data Flow { weight: Number, minimum: Number, demand: Number, paths: List<Path> }
-pub data Plan { capacities: List<Number>, flows: List<Flow> }
+pub data Plan { capacities: List<Number>, flows: List<Flow>, groups: List<List<Int>> = [] }
 
 pub fn Sketch.plan(self) -> Plan {
   flows = @flows.map(flow => Flow {
@@ -98,16 +98,17 @@ pub fn Sketch.plan(self) -> Plan {
 
 pub fn Plan.file(self) -> Text {
   var text = ""
+  for at, group in @groups { text.add("group g{at} {link_words(group)}\n") }
   for at, capacity in @capacities { text.add("link l{at} {capacity}\n") }
   for at, flow in @flows {
     text.add("flow f{at} weight {flow.weight} minimum {flow.minimum} demand {flow.demand}\n")
-    for path in flow.paths {
-      text.add("path {path.fraction} {path.links.map(link => "l{link}").join(" ")}\n")
-    }
+    for path in flow.paths { text.add("path {path.fraction} {link_words(path.links)}\n") }
   }
 
   text
 }
+
+fn link_words(links: [Int]) -> Text { links.map(link => "l{link}").join(" ") }
 
 pub fn Plan.with_capacity(self, link: Int, capacity: Number) -> Plan {
   var capacities = copy @capacities
@@ -164,7 +165,7 @@ pub fn Plan.load(self, link: Int, rates: [Number]) -> Number {
   total
 }
 
-fn Plan.links(self) -> List<Int> { List.filled_by(@capacities.size, link => link) }
+pub fn Plan.links(self) -> List<Int> { List.filled_by(@capacities.size, link => link) }
 
 pub fn Plan.guaranteed(self, link: Int) -> Number { @load(link, @flows.map(flow => flow.minimum)) }
 
@@ -214,6 +215,29 @@ pub fn Plan.solve(self) -> Answer {
   }
 }
 
+fn Flow.surviving(self, down: [Int]) -> List<Path> {
+  @paths.filter(path => path.links.all(link => not down.has(link)))
+}
+
+pub fn Plan.cut_off(self, down: [Int]) -> List<Int> {
+  List.filled_by(@flows.size, flow => flow).filter(flow => @flows[flow].surviving(down).is_empty())
+}
+
+// Only the flows that have a path left, on their new fractions.
+pub fn Plan.rerouted(self, down: [Int]) -> Plan {
+  var flows = List<Flow>()
+  for flow in @flows {
+    var paths = flow.surviving(down), total = number(0)
+    if paths.is_empty() { continue }
+    if paths.all(path => path.fraction == number(0)) { paths[0].fraction = number(1) }
+    for path in paths { total = total.plus(path.fraction) }
+    for edit path in paths { path.fraction = path.fraction.over(total) }
+    flows.push(Flow { ..flow, paths })
+  }
+
+  Plan { capacities: @capacities, flows }
+}
+
 // A larger and busier network than a Sketch, in which one bottleneck leads to the next.
 pub fn random_plan(seed: u64) -> Plan {
   var rng = random.new(seed)
@@ -232,5 +256,31 @@ pub fn random_plan(seed: u64) -> Plan {
     plan.flows.push(Flow { weight: number(1 + rng.below(7), 2), minimum, demand, paths })
   }
 
+  plan
+}
+
+// A network with groups, where a flow has up to four paths, and many of those are standbys. The
+// guarantees fit, but often too narrowly to be rerouted.
+pub fn random_mesh(seed: u64) -> Plan {
+  var rng = random.new(seed)
+  links = 3 + rng.below(5)
+  var plan = Plan { capacities: List.filled_by(links, _ => number(0)), flows: [] }
+  for _ in 0..3 {
+    plan.groups.push(List.filled_by(1 + rng.below(3), _ => rng.below(links)))
+  }
+
+  for _ in 0..=rng.below(9) {
+    var counts = List.filled_by(1 + rng.below(4), _ => rng.below(2) * rng.below(4))
+    counts[rng.below(counts.size)] += 1
+    paths = counts.map(count => Path {
+      fraction: number(count, counts.sum()),
+      links: List.filled_by(1 + rng.below(2), _ => rng.below(links)),
+    })
+
+    (minimum, demand) = (number(rng.below(2) * rng.below(10), 2), number(rng.below(9)))
+    plan.flows.push(Flow { weight: number(1 + rng.below(3)), minimum, demand, paths })
+  }
+
+  plan.capacities = plan.links().map(link => plan.guaranteed(link).plus(number(rng.below(7))))
   plan
 }

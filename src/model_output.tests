@@ -8,15 +8,7 @@ pub fn rates(plan: Plan) -> CommandResult {
   if not plan.overloaded_links().is_empty() { return refusal(plan) }
 
   answer = plan.solve()
-  var rows: List<List<Text>> = [["link", "load", "capacity", "full", "exact load"]]
-  for link, capacity in plan.capacities {
-    load = plan.load(link, answer.rates)
-    full = if load.is_below(capacity) { "no" } else { "yes" }
-    rows.push(["l{link}", load.decimal(), capacity.decimal(), full, "{load}"])
-  }
-
-  links = unicode.format_table(rows, [:left, :right, :right])
-  CommandResult { stdout: "{rate_table(plan, answer)}\n{links}" }
+  CommandResult { stdout: "{rate_table(plan, answer)}\n{link_table(plan, answer, down: [])}" }
 }
 
 pub fn upgrade(plan: Plan, link: Int, capacity: Number) -> CommandResult {
@@ -38,6 +30,32 @@ pub fn upgrade(plan: Plan, link: Int, capacity: Number) -> CommandResult {
   lower = if capacity.is_below(today) { capacity } else { today }
   stdout.add(handover_table(link, all.filter(handover => lower.is_below(handover.capacity))))
   CommandResult { stdout: "{stdout}\n{conclusion(plan, link, all)}" }
+}
+
+pub fn outage(plan: Plan, down: [Int]) -> CommandResult {
+  if plan.flows.is_empty() or not plan.overloaded_links().is_empty() { return rates(plan) }
+
+  (rerouted, cut_off) = (plan.rerouted(down), plan.cut_off(down))
+  lost = cut_off
+    .filter(flow => plan.flows[flow].minimum != number(0))
+    .map(flow => "f{flow} loses its guarantee of {plan.flows[flow].minimum}\n")
+  if not rerouted.overloaded_links().is_empty() {
+    stderr = refusal(rerouted).stderr + lost.map(line => "fairshare: {line}").join("")
+    return CommandResult { exit_code: 1, stderr }
+  }
+
+  answer = rerouted.solve()
+  var after = copy answer
+  for flow in cut_off {
+    after.rates.insert(flow, number(0))
+    after.bottlenecks.insert(flow, [])
+  }
+
+  var stdout = "Down: {named(plan.links().filter(link => down.has(link)))}\n\n"
+  stdout.add(changes(plan.solve(), after, cut_off) + "\n")
+  if not lost.is_empty() { stdout.add(lost.join("") + "\n") }
+  stdout.add(link_table(rerouted, answer, down))
+  CommandResult { exit_code: if lost.is_empty() { 0 } else { 4 }, stdout }
 }
 
 pub data Handover { flow: Int, capacity: Number, next: List<Int> }
@@ -85,24 +103,42 @@ fn rate_table(plan: Plan, answer: Answer) -> Text {
   unicode.format_table(rows, [:left, :right, :right])
 }
 
-fn changes(before: Answer, after: Answer) -> Text {
-  flows = List.filled_by(before.rates.size, flow => flow)
+fn link_table(plan: Plan, answer: Answer, down: [Int]) -> Text {
+  var rows: List<List<Text>> = [["link", "load", "capacity", "full", "exact load"]]
+  for link, capacity in plan.capacities {
+    load = plan.load(link, answer.rates)
+    full = if load.is_below(capacity) { "no" } else { "yes" }
+    state = if down.has(link) { "down" } else { full }
+    rows.push(["l{link}", load.decimal(), capacity.decimal(), state, "{load}"])
+  }
+
+  unicode.format_table(rows, [:left, :right, :right])
+}
+
+// Only a failure has a list of the flows that are cut off.
+fn changes(before: Answer, after: Answer, cut_off: [Int]? = none) -> Text {
+  cut = cut_off else []
+  flows = List.filled_by(before.rates.size, flow => flow).filter(flow => not cut.has(flow))
   gaining = flows.filter(flow => before.rates[flow].is_below(after.rates[flow]))
   losing = flows.filter(flow => after.rates[flow].is_below(before.rates[flow]))
   unchanged = flows.count(flow => before.rates[flow] == after.rates[flow])
-  counts = "Flows: {gaining.size} gaining, {losing.size} losing, {unchanged} unchanged\n"
-  if gaining.is_empty() and losing.is_empty() { return counts }
+  var counts = "Flows: {gaining.size} gaining, {losing.size} losing, "
+  if cut_off is not none { counts.add("{cut.size} cut off, ") }
+  counts.add("{unchanged} unchanged\n")
+  if gaining.is_empty() and losing.is_empty() and cut.is_empty() { return counts }
 
   var rows = List<List<Text>>()
   rows.push(["flow", "effect", "by", "before", "after", "bottleneck", "exact rate"])
-  for flow in gaining + losing {
+  for flow in gaining + losing + cut {
     (was, now) = (before.rates[flow], after.rates[flow])
     var limit = named(before.bottlenecks[flow])
-    if after.bottlenecks[flow] != before.bottlenecks[flow] {
+    if cut.has(flow) {
+      limit.add(" -> (no path)")
+    } else if after.bottlenecks[flow] != before.bottlenecks[flow] {
       limit.add(" -> {named(after.bottlenecks[flow])}")
     }
 
-    effect = if gaining.has(flow) { "gains" } else { "loses" }
+    effect = if gaining.has(flow) { "gains" } else if cut.has(flow) { "cut off" } else { "loses" }
     amount = if gaining.has(flow) { now.minus(was) } else { was.minus(now) }
     rows.push([
       "f{flow}",
