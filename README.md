@@ -116,15 +116,35 @@ Here the group `duct` holds two links:
     spur   0.000     4.000  down  0
     spare  5.000     5.000  yes   5
 
+## A survey
+
+`survey FILE` fails each link alone, and each group alone.
+
+    $ out/fairshare survey examples/ring.net
+    failure  cut off  guarantees lost  losing  rate lost  overloads
+    duct           2                2       3      8.800  none
+    spur           2                2       0      3.000  none
+    spare          2                1       0      5.000  none
+    north          0                0       3     ~8.229  none
+    south          1                0       2      7.600  none
+    east           0                0       3      1.800  none
+
+The three counts are of flows, and `losing` leaves out those cut off. `rate lost` adds up the drops
+of the losing and the cut-off flows, with no credit for gains. If the rerouted guarantees overload
+links, those are listed, and `losing` and `rate lost` are `-`.
+
+The worst come first: failures that overload, then by more guarantees lost, then by more exact rate
+lost. Ties have links before groups, each in the file's order.
+
 ## Exit codes
 
 | Code | Meaning |
 |-|-|
-| 0 | The report was printed, and no guarantee is lost. |
-| 1 | The guarantees, counted in full, overload a link: for `upgrade` at the new capacity, and for `fail` before or after the failure. Each such link is named on standard error, followed by any guarantees that the failure loses, and no report is printed. |
+| 0 | The report was printed, and code 4 doesn't apply. |
+| 1 | The guarantees, counted in full, overload a link: for `upgrade` at the new capacity, for `fail` before or after the failure, and for `survey` before any. Each such link is named on standard error, followed by any guarantees that the failure loses, and no report is printed. |
 | 2 | The command line or the file is wrong, or the file declares no flow or can't be read. |
 | 3 | The output couldn't be written. |
-| 4 | The report was printed, and the failure loses a guarantee. |
+| 4 | The report was printed, and the failure loses a guarantee, or some failure in the survey overloads a link or loses one. |
 | 141 | The output's reader stopped early, as `head` does. |
 
 ## What's proved, checked and tested

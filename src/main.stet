@@ -7,6 +7,7 @@ import ./network { Network }
 import ./parser
 import ./report
 import ./rerouting
+import ./survey
 import ./upgrade
 
 // Computes exact weighted fair rates for traffic that shares links. A FILE of - is standard input.
@@ -18,6 +19,7 @@ type Command =
   // show what a new capacity changes
   | upgrade(file: cli.FileOrDash, link: Text, capacity: Fraction)
   | fail(file: cli.FileOrDash, name: Names)  // show what happens if these links or groups fail
+  | survey(file: cli.FileOrDash)  // fail each link and each group alone, and list the worst first
 
 type Names = List<Text> where it.size > 0
 
@@ -97,11 +99,20 @@ fn outage_report(network: Network, names: [Text]) -> Report {
   }
 }
 
+fn survey_report(network: Network) -> Report {
+  rows = survey.rows(network, fair_rates(network))
+  Report {
+    text: report.survey_table(network, rows),
+    exit_code: if rows.any(row => row.breaks_a_guarantee()) { guarantee_lost } else { 0 },
+  }
+}
+
 fn run(command: Command) -> u8 {
   output = match command {
     :rates(file) => rates_report(read_network(file))
     :upgrade(file, link, capacity) => upgrade_report(read_network(file), link, capacity)
     :fail(file, names) => outage_report(read_network(file), names)
+    :survey(file) => survey_report(read_network(file))
   }
 
   io.with_stdout(print => print(output.text)) catch e {

@@ -468,7 +468,8 @@ test "an overload before any failure is refused, even if the failure would cure 
   input = "link a 10\nlink b 20\nflow x minimum 11 demand 11\npath 1 a\npath 0 b"
   stderr = "fairshare: guarantees overload a: they need 11, and it has 10\n"
   with_tool(() => {
-    expect run_command("fail - a", input: input) == CommandResult { exit_code: 1, stderr }
+    expect run_command(each("fail - a", "survey -"), input: input)
+      == CommandResult { exit_code: 1, stderr }
   })
 }
 
@@ -477,6 +478,62 @@ test "a failure needs names, and the first unknown one is reported" with scenari
     expect run_command("fail backbone.net").exit_code == 2
     expect run_command("fail - a x y", input: each(safe, overloaded_network))
       == refused("there is no link or group named x")
+  })
+}
+
+test "a survey goes on past an overload, and lists the worst first" with scenarios {
+  expected = """
+    failure  cut off  guarantees lost  losing  rate lost  overloads
+    a              1                1       -          -  b, c
+    both           2                2       0      3.000  none
+    d              1                1       0      5.000  none
+    c              0                0       2      2.000  none
+    b              0                0       0      0.000  none
+    """
+
+  with_tool(() => {
+    expect run_command("survey -", input: sold) == printed(expected, exit_code: 4)
+  })
+}
+
+test "a survey's ties have links before groups, and lost rates alone exit with 0" with scenarios {
+  expected = """
+    failure  cut off  guarantees lost  losing  rate lost  overloads
+    c              1                0       0      5.000  none
+    a              0                0       1      2.000  none
+    b              0                0       1      2.000  none
+    alone          0                0       1      2.000  none
+    idle           0                0       0      0.000  none
+    """
+
+  with_tool(() => {
+    expect run_command("survey -", input: safe) == printed(expected)
+  })
+}
+
+test "a survey is ordered by exact rates, and not by their decimals" with scenarios {
+  input = "link a 1\nlink b 1\nflow f demand 0.3333\npath 1 a\nflow g demand 1/3\npath 1 b"
+  expected = """
+    failure  cut off  guarantees lost  losing  rate lost  overloads
+    b              1                0       0     ~0.333  none
+    a              1                0       0     ~0.333  none
+    """
+
+  with_tool(() => {
+    expect run_command("survey -", input: input) == printed(expected)
+  })
+}
+
+test "a survey exits with 4 for an overload, even if no guarantee is lost" with scenarios {
+  input = "link b 1\nlink a 2\nflow f minimum 2 demand 0\npath 1 a\npath 0 b"
+  expected = """
+    failure  cut off  guarantees lost  losing  rate lost  overloads
+    a              0                0       -          -  b
+    b              0                0       0      0.000  none
+    """
+
+  with_tool(() => {
+    expect run_command("survey -", input: input) == printed(expected, exit_code: 4)
   })
 }
 
@@ -564,13 +621,13 @@ test "input that can't be used exits with 2" with scenarios {
 test "a file with no flow is refused" with scenarios {
   input = each("", "\n", "# flow f demand 1", "link b 1", "# exported at night\nlink a 10\n")
   with_tool(() => {
-    expect run_command(each("rates -", "upgrade - a 20", "fail - a"), input: input)
+    expect run_command(each("rates -", "upgrade - a 20", "fail - a", "survey -"), input: input)
       == refused("the file declares no flow")
   })
 }
 
 test "a mistake on a line is reported in preference to there being no flow" with scenarios {
-  command = each("rates -", "upgrade - a 20", "fail - a")
+  command = each("rates -", "upgrade - a 20", "fail - a", "survey -")
   with_tool(() => {
     expect run_command(command, input: "link a 10\nlink a 10")
       == refused("line 2: there is already a link named a")

@@ -6,6 +6,7 @@ import ./fraction { Fraction }
 import ./loads { Overload }
 import ./network { Network }
 import ./rerouting
+import ./survey { Row }
 import ./upgrade { Study }
 
 pub fn rates(network: Network, fair: Allocation) -> Text {
@@ -74,6 +75,21 @@ pub fn lost_guarantees(network: Network, down: Set<Size>) -> List<Text> {
     flow = network.flows[at]
     "{flow.name} loses its guarantee of {flow.minimum}"
   })
+}
+
+pub fn survey_table(network: Network, found: [Row]) -> Text {
+  var rows = List<List<Text>>()
+  rows.push(["failure", "cut off", "guarantees lost", "losing", "rate lost", "overloads"])
+  for row in found {
+    outcome_cells: List<Text> = match row.outcome {
+      :fits(losses) => ["{losses.losing}", losses.rate_lost.decimal(), "none"]
+      :overloads(links) => ["-", "-", names(network, links.map(overload => overload.link))]
+    }
+
+    rows.push([row.name, "{row.cut_off}", "{row.guarantees_lost}"] + outcome_cells)
+  }
+
+  unicode.format_table(rows, [:left, :right, :right, :right, :right])
 }
 
 // Lists the flows that gain, those that lose, and then those that are cut off. An upgrade has no
