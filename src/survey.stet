@@ -5,7 +5,6 @@ import ./fraction { Fraction, Sum }
 import ./loads { Overload }
 import ./network { Group, Network }
 import ./rerouting
-import ./upgrade
 
 pub data Row { name: Text, cut_off: Int, guarantees_lost: Int, outcome: Outcome }
 
@@ -40,16 +39,19 @@ fn row_for(network: Network, before: Allocation, failure: Group) -> Row {
   }
 }
 
+// Two rates of one flow seldom share a denominator, while many of one allocation's do. So it's
+// cheaper to subtract two totals than to add up the drops.
 fn losses(network: Network, down: Set<Size>, before: Allocation, after: Allocation) -> Losses {
-  var losing = 0, drops = Sum.new()
+  var losing = 0, had = Sum.new(), kept = Sum.new()
   for at, flow in network.flows {
-    if upgrade.effect(before.rates[at], after.rates[at]) is :loses(amount) {
-      drops.add(amount)
+    if after.rates[at].is_below(before.rates[at]) {
+      had.add(before.rates[at])
+      kept.add(after.rates[at])
       if not rerouting.is_cut_off(flow, down) { losing += 1 }
     }
   }
 
-  Losses { losing, rate_lost: drops.total() }
+  Losses { losing, rate_lost: had.total().minus(kept.total()) else panic("those flows had more") }
 }
 
 fn is_worse(a: Row, b: Row) -> Bool {
