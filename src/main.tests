@@ -603,6 +603,66 @@ test "all that is printed for a failure in a mesh matches the model" with scenar
   })
 }
 
+test "a survey of a small network matches the model" (sketch: Sketch) with scenarios {
+  plan = sketch.plan()
+  with_tool(() => {
+    expect run_command("survey -", input: plan.file()) == model_output.survey(plan)
+  })
+}
+
+test "a survey of a mesh matches the model" with scenarios {
+  set_time_limit(120s)
+  plan = model.random_mesh(u64(each(0..80)))
+  with_tool(() => {
+    expect run_command("survey -", input: plan.file()) == model_output.survey(plan)
+  })
+}
+
+// The words of a survey's row, read from nothing but what `fail` printed.
+fn row_from_failure(name: Str, printout: CommandResult, plan: Plan) -> Text {
+  lines = printout.stdout.lines() + printout.stderr.lines()
+  lost = lines.count(line => line.contains("loses its guarantee"))
+  if printout.exit_code == 1 {
+    links = lines.filter_map(
+      line => (try line.strip_prefix("fairshare: guarantees overload ")).cut(':').0
+    )
+
+    // Here `fail` doesn't say how many flows are cut off.
+    at = name[1..].to_int() else panic("a model's names are numbered")
+    down: List<Int> = if name.starts_with("g") { plan.groups[at] } else { [at] }
+    return "{name} {plan.cut_off(down).size} {lost} - - {links.join(", ")}"
+  }
+
+  var drops = number(0)
+  for line in lines.filter(line => line.contains("  loses  ") or line.contains("  cut off  ")) {
+    exact = line.words().list().last_items(3)
+    drops = drops.plus(model.read_number(exact[0]).minus(model.read_number(exact[2])))
+  }
+
+  counts = lines[2].words().list()
+  "{name} {counts[5]} {lost} {counts[3]} {drops.decimal()} none"
+}
+
+test "each row of a survey agrees with fail for that name" with scenarios {
+  set_time_limit(120s)
+  plan = model.random_mesh(u64(each(100..130)))
+  with_tool(() => {
+    surveyed = run_command("survey -", input: plan.file())
+    rows = surveyed.stdout.lines()[1..]
+    expect rows.size == plan.capacities.size + plan.groups.size
+
+    var all_are_safe = true
+    for row in rows {
+      words = row.words().list()
+      failed = run_command("fail - {words[0]}", input: plan.file())
+      expect words.join(" ") == row_from_failure(words[0], failed, plan)
+      if failed.exit_code != 0 { all_are_safe = false }
+    }
+
+    expect surveyed.exit_code == if all_are_safe { 0 } else { 4 }
+  })
+}
+
 test "input that can't be used exits with 2" with scenarios {
   with_tool(() => {
     expect run_command("rates x") == refused("\"x\": no such file or folder")
@@ -660,6 +720,21 @@ test "a damaged file is answered or refused, and never crashes the tool" (
     expect outcome.exit_code <= 2
     expect outcome.stdout.is_empty() == (outcome.exit_code != 0)
     expect outcome.stderr.is_empty() == (outcome.exit_code == 0)
+  })
+}
+
+test "fail and survey refuse a damaged file just as rates does" (position: u16, new_byte: u8)
+    with scenarios {
+  var input = copy ring
+  input[Int(position) % input.size] = new_byte
+  with_tool(() => {
+    usual = run_command("rates -", input: input)
+    outcome = run_command(each("fail - north", "survey -"), input: input)
+    if usual.exit_code == 0 {
+      expect outcome.exit_code is 0 | 1 | 4
+    } else {
+      expect outcome == usual
+    }
   })
 }
 

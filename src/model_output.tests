@@ -58,6 +58,48 @@ pub fn outage(plan: Plan, down: [Int]) -> CommandResult {
   CommandResult { exit_code: if lost.is_empty() { 0 } else { 4 }, stdout }
 }
 
+data SurveyRow { cells: List<Text>, overloads: Bool, guarantees_lost: Int, rate_lost: Number }
+
+pub fn survey(plan: Plan) -> CommandResult {
+  if plan.flows.is_empty() or not plan.overloaded_links().is_empty() { return rates(plan) }
+
+  before = plan.solve()
+  var found = plan.links().map(link => survey_row(plan, before, "l{link}", [link]))
+  for at, group in plan.groups { found.push(survey_row(plan, before, "g{at}", group)) }
+
+  // Sorts are stable, so the last one counts most.
+  found.sort_with((a, b) => b.rate_lost.is_below(a.rate_lost))
+  found.sort_by(row => (not row.overloads, -row.guarantees_lost))
+
+  var rows = found.map(row => row.cells)
+  rows.insert(0, ["failure", "cut off", "guarantees lost", "losing", "rate lost", "overloads"])
+  CommandResult {
+    exit_code: if found.all(row => not row.overloads and row.guarantees_lost == 0) { 0 } else { 4 },
+    stdout: unicode.format_table(rows, [:left, :right, :right, :right, :right]),
+  }
+}
+
+fn survey_row(plan: Plan, before: Answer, name: Str, down: [Int]) -> SurveyRow {
+  (rerouted, cut_off) = (plan.rerouted(down), plan.cut_off(down))
+  guarantees_lost = cut_off.count(flow => plan.flows[flow].minimum != number(0))
+  var cells: List<Text> = [name, "{cut_off.size}", "{guarantees_lost}"]
+  var rate_lost = number(0), losing = 0
+  if not rerouted.overloaded_links().is_empty() {
+    cells += ["-", "-", named(rerouted.overloaded_links())]
+    return SurveyRow { cells, overloads: true, guarantees_lost, rate_lost }
+  }
+
+  var new_rates = rerouted.solve().rates
+  for flow, was in before.rates {
+    now = if cut_off.has(flow) { number(0) } else { new_rates.remove(0) }
+    if now.is_below(was) { rate_lost = rate_lost.plus(was.minus(now)) }
+    if now.is_below(was) and not cut_off.has(flow) { losing += 1 }
+  }
+
+  cells += ["{losing}", rate_lost.decimal(), "none"]
+  SurveyRow { cells, overloads: false, guarantees_lost, rate_lost }
+}
+
 pub data Handover { flow: Int, capacity: Number, next: List<Int> }
 
 // What an ample link carries at the moment that each of its flows freezes, or what its guarantees
