@@ -1,10 +1,12 @@
 // What a file's lines mean, for the parser's claims. Nothing here runs.
 part of parser
 
-// The network has the links and flows that these lines declare, in their order, and no others.
-spec fn describes(lines: [Line], links: [Link], flows: [Flow]) -> Bool {
+// The network has the links, flows and groups that these lines declare, in their order, and no
+// others.
+spec fn describes(lines: [Line], links: [Link], flows: [Flow], groups: [Group]) -> Bool {
   headings = starting_with("flow", lines)
   are_declared(starting_with("link", lines), links)
+    and are_groups(starting_with("group", lines), groups, links)
     and flows.size == headings.size
     and every at, flow in flows { is_flow(headings[at], paths_below(lines, at), flow, links) }
 }
@@ -60,9 +62,25 @@ spec fn option_value(words: [Str], name: [u8]) -> Ratio? {
 
 // path FRACTION LINK...
 spec fn is_path(line: Line, path: Path, links: [Link]) -> Bool {
-  line.words.size == path.links.size + 1
-    and fraction.written(line.words[0]) == path.fraction.value()
-    and every at, link in path.links {
-      link < links.size and links[link].name == line.words[at + 1]
-    }
+  lists(line, path.links, links) and fraction.written(line.words[0]) == path.fraction.value()
+}
+
+// No group shares its name with a link or another group.
+spec fn are_groups(lines: [Line], groups: [Group], links: [Link]) -> Bool {
+  groups.size == lines.size and every at, group in groups {
+    is_group(lines[at], group, links)
+      and (every link in links { link.name != group.name })
+      and every earlier in 0..at { groups[earlier].name != group.name }
+  }
+}
+
+// group NAME LINK...
+spec fn is_group(line: Line, group: Group, links: [Link]) -> Bool {
+  group.links.size > 0 and lists(line, group.links, links) and group.name == line.words[0]
+}
+
+// After their first, the line's words are the names of the links at these positions.
+spec fn lists(line: Line, positions: [Size], links: [Link]) -> Bool {
+  line.words.size == positions.size + 1
+    and every at, link in positions { link < links.size and links[link].name == line.words[at + 1] }
 }

@@ -208,6 +208,7 @@ pub fn Network.with_capacity(self, link: Size, capacity: Fraction) -> Network {
 
 pub fn Network.with_flows(self, take flows: List<Flow>) -> Network {
   proved require every flow in flows { sum_of_fractions(flow.paths) == ratio.one() }
+  claim identical(result.flows, flows) and are_same_links(result.links, @links)
 
   links = @links.map(link => Link { name: link.name, capacity: link.capacity })
   Network.new(links, flows, copy @groups[..])

@@ -32,7 +32,7 @@ pub fn decode(bytes: [u8]) -> Str {
 
 pub fn parse(text: Str) -> Network {
   claim if succeeds {
-    split_lines(text) returns lines and describes(lines, result.links, result.flows)
+    split_lines(text) returns lines and describes(lines, result.links, result.flows, result.groups)
   }
 
   // Flows and groups are read last, so that they may use a link that is declared below them.
@@ -64,10 +64,15 @@ fn read_outline(take lines: List<Line>) -> Outline {
     is_index(result.positions, result.links) and are_grouped(old lines, result.flows)
   }
 
+  claim if succeeds {
+    identical(result.groups[..], starting_with("group", old lines))
+  }
+
   var outline = Outline {}
   for at, line in take lines {
     invariant are_declared(starting_with("link", (old lines)[..at]), outline.links)
     invariant is_index(outline.positions, outline.links)
+    invariant identical(outline.groups[..], starting_with("group", (old lines)[..at]))
 
     // Each path so far is with the flow above it.
     invariant are_grouped((old lines)[..at], outline.flows)
@@ -128,6 +133,9 @@ fn read_flows(outline: Outline) -> List<Flow> {
 }
 
 fn read_groups(outline: Outline) -> List<Group> {
+  proved require is_index(outline.positions, outline.links)
+  claim if succeeds { are_groups(outline.groups, result, outline.links) }
+
   var groups = List<Group>(), names = Set<Text>()
   for line in outline.groups {
     group = parse_group(line, outline)
@@ -232,12 +240,18 @@ fn parse_path(line: Line, outline: Outline) -> Path {
 }
 
 fn parse_group(line: Line, outline: Outline) -> Group {
+  proved require is_index(outline.positions, outline.links)
+  claim if succeeds { is_group(line, result, outline.links) }
+
   if line.words.size < 2 { fail line.invalid("expected group NAME LINK...") }
   Group { name: line.new_name(line.words[0]), links: listed_links(line, outline) }
 }
 
 // The links that a path names after its fraction, or a group after its name.
 fn listed_links(line: Line, outline: Outline) -> List<Size> {
+  proved require is_index(outline.positions, outline.links), line.words.size > 0
+  claim if succeeds { lists(line, result, outline.links) }
+
   var links = List<Size>()
   for name in line.words[1..] {
     links.push(outline.positions.get(name) else fail line.invalid("there is no link named {name}"))

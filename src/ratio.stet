@@ -196,6 +196,15 @@ pub proof fn products_associate(a: Ratio, b: Ratio, c: Ratio) {
 
 pub proof fn products_commute(a: Ratio, b: Ratio) { claim a.times(b) == b.times(a) }
 
+pub proof fn only_one_changes_nothing(factor: Ratio, a: Ratio) {
+  require a != zero(), factor.times(a) == a
+  claim factor == one()
+
+  equality_of(a.top, a.bottom, 0, 1)
+  equality_of(factor.top * a.top, factor.bottom * a.bottom, a.top, a.bottom)
+  equality_of(factor.top, factor.bottom, 1, 1)
+}
+
 pub proof fn products_distribute(a: Ratio, b: Ratio, c: Ratio) {
   claim a.times(b.plus(c)) == a.times(b).plus(a.times(c))
   claim b.plus(c).times(a) == b.times(a).plus(c.times(a))
