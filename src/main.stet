@@ -86,9 +86,19 @@ fn links_named(network: Network, names: [Text]) -> Set<Size> {
 }
 
 fn outage_report(network: Network, names: [Text]) -> Report {
+  claim if succeeds {
+    links_named(network, names) returns down
+      and result.exit_code
+        == if network.flows.any(flow => rerouting.loses_guarantee(flow, down)) {
+          guarantee_lost
+        } else {
+          0
+        }
+  }
+
   down = links_named(network, names)
   before = fair_rates(network)
-  after = allocation.allocate(rerouting.reroute(network, down)) catch e {
+  after = rerouting.fair_rates(network, down) catch e {
     messages = report.overloads(network, e.links) + report.lost_guarantees(network, down)
     fail Failure { exit_code: overloaded, messages }
   }

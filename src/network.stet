@@ -216,6 +216,9 @@ pub fn Network.with_flows(self, take flows: List<Flow>) -> Network {
 
 // All that can fail under one name: each link alone, and then each group.
 pub fn Network.failures(self) -> List<Group> {
+  claim result.size == @links.size + @groups.size and identical(result[@links.size..], @groups[..])
+  claim every at, link in @links { result[at].name == link.name and result[at].links == [at] }
+
   List.filled_by(@links.size, at => Group { name: @links[at].name, links: [at] }) + @groups[..]
 }
 

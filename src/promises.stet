@@ -5,7 +5,9 @@ import ./fraction { Fraction }
 import ./loads { load }
 import ./network { Network }
 import ./ratio
+import ./rerouting
 import ./takeover
+import ./totals
 import ./traffic
 import ./trials { Trial }
 
@@ -149,4 +151,46 @@ pub proof fn the_takeover_capacity_cuts_no_guarantee(
 
   bought = network.with_capacity(link, point)
   claim not loads.is_overloaded(bought, bought.links[link])
+}
+
+// Whatever is rerouted, nothing is left on a link that is down.
+pub proof fn a_down_link_carries_nothing(
+  network: Network,
+  down: Set<Size>,
+  after: Allocation,
+  link: Size,
+) {
+  require rerouting.is_fair_after(network, down, after), link < network.links.size, down.has(link)
+  claim after.loads[link].value() == ratio.zero()
+
+  prove every rerouted: Network {
+    if rerouting.is_rerouted(rerouted, network, down) and is_fair(rerouted, after) {
+      after.loads[link].value() == ratio.zero()
+    }
+  } by {
+    crossings = rerouted.links[link].crossings
+    prove every crossing in crossings { after.rates[crossing.flow].value() == ratio.zero() } by {
+      traffic.crossing_is_using(rerouted, link, crossing.flow)
+    }
+
+    totals.of_zeros(crossings, flow => loads.value_at(after.rates, flow))
+  }
+}
+
+// After a failure, a customer gets its minimum or its demand, or else its guarantee counts as lost.
+pub proof fn no_guarantee_is_lost_silently(
+  network: Network,
+  down: Set<Size>,
+  after: Allocation,
+  flow: Size,
+) {
+  require rerouting.is_fair_after(network, down, after), flow < network.flows.size
+
+  (terms, rate) = (network.flows[flow], after.rates[flow].value())
+  claim terms.minimum.value().at_most(rate)
+    or rate == terms.demand.value()
+    or rerouting.lost_guarantees(network, down).has(flow)
+  claim if not rerouting.has_path_left(terms, down) { rate == ratio.zero() }
+
+  ratio.adding_never_lowers(terms.start(), terms.weight.value().times(after.levels[flow].value()))
 }

@@ -1,7 +1,7 @@
 // The text that the command prints. An exact number can be very long, so it goes last in its row,
 // where it doesn't widen the others.
 import unicode
-import ./allocation { Allocation }
+import ./allocation { Allocation, is_fair }
 import ./fraction { Fraction }
 import ./loads { Overload }
 import ./network { Network }
@@ -61,6 +61,8 @@ pub fn proposal(network: Network, study: Study) -> Text {
 }
 
 pub fn outage(network: Network, down: Set<Size>, before: Allocation, after: Allocation) -> Text {
+  proved require is_fair(network, before), rerouting.is_fair_after(network, down, after)
+
   var sections: List<Text> = ["Down: {names(network, down.keys().sorted())}\n"]
   sections.push(changes(network, before, after, down))
   lost = lost_guarantees(network, down)

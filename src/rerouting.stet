@@ -1,6 +1,7 @@
 // Where traffic goes while some links are down, and which guarantees that costs.
-import ./allocation { is_in_order }
+import ./allocation { Allocation, Overloaded, is_fair, is_in_order }
 import ./fraction { Fraction, Positive }
+import ./loads { Overload }
 import ./network { Flow, Network, Path, add_fractions, are_same_links, sum_of_fractions }
 import ./ratio { Ratio }
 
@@ -20,6 +21,18 @@ pub spec fn is_rerouted(now: Network, was: Network, down: Set<Size>) -> Bool {
   are_same_links(now.links, was.links)
     and now.flows.size == was.flows.size
     and every at, flow in was.flows { is_rerouted_flow(now.flows[at], flow, down) }
+}
+
+pub spec fn is_fair_after(network: Network, down: Set<Size>, after: Allocation) -> Bool {
+  any rerouted: Network {
+    is_rerouted(rerouted, network, down) and is_fair(rerouted, after)
+  }
+}
+
+pub spec fn are_overloads_after(network: Network, down: Set<Size>, found: [Overload]) -> Bool {
+  found.size > 0 and any rerouted: Network {
+    is_rerouted(rerouted, network, down) and loads.lists_overloads(rerouted, found)
+  }
 }
 
 spec fn is_rerouted_flow(now: Flow, was: Flow, down: Set<Size>) -> Bool {
@@ -47,9 +60,17 @@ spec fn shares_traffic(paths: [Path], surviving: [Path]) -> Bool {
   }
 }
 
+// Fails if the rerouted guarantees overload a link.
+pub fn fair_rates(network: Network, down: Set<Size>) -> Allocation {
+  claim if succeeds { is_fair_after(network, down, result) }
+  claim if fails Overloaded(overloaded) { are_overloads_after(network, down, overloaded.links) }
+
+  allocation.allocate(reroute(network, down))
+}
+
 // Every link and flow keeps its position. A flow that is cut off asks for nothing and is guaranteed
 // nothing, so it gets a rate of 0, and counts toward no load or overload.
-pub fn reroute(network: Network, down: Set<Size>) -> Network {
+fn reroute(network: Network, down: Set<Size>) -> Network {
   claim is_rerouted(result, network, down)
 
   network.with_flows(network.flows.map(flow => reroute_flow(flow, down)))

@@ -1,10 +1,11 @@
 // What it would cost if each link, or each group, failed alone.
 import parallel
-import ./allocation { Allocation, allocate }
+import ./allocation { Allocation, is_fair }
 import ./fraction { Fraction, Sum }
-import ./loads { Overload }
-import ./network { Group, Network }
-import ./rerouting
+import ./loads { Overload, value_at }
+import ./network { Flow, Group, Network }
+import ./ratio { Ratio }
+import ./rerouting { has_path_left }
 
 pub data Row { name: Text, cut_off: Int, guarantees_lost: Int, outcome: Outcome }
 
@@ -14,8 +15,59 @@ pub type Outcome = fits(Losses) | overloads(List<Overload>)
 // The flows that are cut off count toward `rate_lost`, but not toward `losing`.
 pub data Losses { losing: Int, rate_lost: Fraction }
 
+// These are the terms in which `fail` is proved right too.
+spec fn is_row(row: Row, network: Network, before: Allocation, failure: Group) -> Bool {
+  down = Set.of(failure.links)
+  row.name == failure.name
+    and row.cut_off == network.flows.count(flow => not has_path_left(flow, down))
+    and row.guarantees_lost == network.flows.count(flow => rerouting.loses_guarantee(flow, down))
+    and match row.outcome {
+      :overloads(found) => rerouting.are_overloads_after(network, down, found)
+      :fits(found) => any after: Allocation {
+        rerouting.is_fair_after(network, down, after)
+          and found.losing == count_losing(network.flows, down, before.rates, after.rates)
+          and is_total_drop(found.rate_lost.value(), network.flows.size, before.rates, after.rates)
+      }
+    }
+}
+
+spec fn drops(flow: Int, before: [Fraction], after: [Fraction]) -> Bool {
+  value_at(after, flow).below(value_at(before, flow))
+}
+
+spec fn count_losing(flows: [Flow], down: Set<Size>, before: [Fraction], after: [Fraction]) -> Int {
+  last = flows.last() else return 0
+  is_losing = has_path_left(last, down) and drops(flows.size - 1, before, after)
+  count_losing(flows[..flows.size - 1], down, before, after) + if is_losing { 1 } else { 0 }
+}
+
+// Together, the flows whose rates drop had this much more before than after.
+spec fn is_total_drop(amount: Ratio, count: Int, before: [Fraction], after: [Fraction]) -> Bool {
+  amount.plus(total_of_dropping(after, count, before, after))
+    == total_of_dropping(before, count, before, after)
+}
+
+// Adds up `rates` for those of the first `count` flows whose rates drop.
+spec fn total_of_dropping(
+  rates: [Fraction],
+  count: Int,
+  before: [Fraction],
+  after: [Fraction],
+) -> Ratio {
+  if count <= 0 { return ratio.zero() }
+  earlier = total_of_dropping(rates, count - 1, before, after)
+  if drops(count - 1, before, after) { earlier.plus(value_at(rates, count - 1)) } else { earlier }
+}
+
 // Returns the worst first. Ties have links before groups, each in the file's order.
 pub fn rows(network: Network, before: Allocation) -> List<Row> {
+  proved require is_fair(network, before)
+  spec failures = network.failures()
+  claim result.size == failures.size
+  claim every failure in failures {
+    any row in result { is_row(row, network, before, failure) }
+  }
+
   var all = parallel.map(network.failures(), failure => row_for(network, before, failure))
   all.sort_with(is_worse)
   all
@@ -24,9 +76,11 @@ pub fn rows(network: Network, before: Allocation) -> List<Row> {
 pub fn Row.breaks_a_guarantee(self) -> Bool { @outcome is :overloads(_) or @guarantees_lost > 0 }
 
 fn row_for(network: Network, before: Allocation, failure: Group) -> Row {
+  claim is_row(result, network, before, failure)
+
   down = Set.of(failure.links)
   outcome = Outcome.fits(
-    losses(network, down, before, allocate(rerouting.reroute(network, down)))
+    losses(network, down, before, rerouting.fair_rates(network, down))
   ) catch e {
     Outcome.overloads(e.links)
   }
@@ -42,8 +96,15 @@ fn row_for(network: Network, before: Allocation, failure: Group) -> Row {
 // Two rates of one flow seldom share a denominator, while many of one allocation's do. So it's
 // cheaper to subtract two totals than to add up the drops.
 fn losses(network: Network, down: Set<Size>, before: Allocation, after: Allocation) -> Losses {
+  claim result.losing == count_losing(network.flows, down, before.rates, after.rates)
+  claim is_total_drop(result.rate_lost.value(), network.flows.size, before.rates, after.rates)
+
   var losing = 0, had = Sum.new(), kept = Sum.new()
   for at, flow in network.flows {
+    invariant losing == count_losing(network.flows[..at], down, before.rates, after.rates)
+    invariant had.value() == total_of_dropping(before.rates, at, before.rates, after.rates)
+    invariant kept.value() == total_of_dropping(after.rates, at, before.rates, after.rates)
+
     if after.rates[at].is_below(before.rates[at]) {
       had.add(before.rates[at])
       kept.add(after.rates[at])

@@ -76,3 +76,13 @@ pub proof fn scale(crossings: [Crossing], amount: fn(Size) -> Ratio, factor: Rat
     )
   }
 }
+
+pub proof fn of_zeros(crossings: [Crossing], amount: fn(Size) -> Ratio) {
+  require every crossing in crossings { amount(crossing.flow) == ratio.zero() }
+  claim total(crossings, amount) == ratio.zero()
+
+  if crossings.last() is some(last) {
+    of_zeros(crossings[..crossings.size - 1], amount)
+    ratio.laws_of_zero(last.part.value())
+  }
+}
