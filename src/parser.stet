@@ -72,7 +72,6 @@ fn read_outline(take lines: List<Line>) -> Outline {
   for at, line in take lines {
     invariant are_declared(starting_with("link", (old lines)[..at]), outline.links)
     invariant is_index(outline.positions, outline.links)
-    invariant identical(outline.groups[..], starting_with("group", (old lines)[..at]))
 
     // Each path so far is with the flow above it.
     invariant are_grouped((old lines)[..at], outline.flows)

@@ -136,7 +136,6 @@ proof fn sums_scale(small: [Path], large: [Path], factor: Ratio) {
 
   claim sum_of_fractions(small).times(factor) == sum_of_fractions(large)
 
-  ratio.laws_of_zero(factor)
   if small.last() is some(last) {
     rest = small[..small.size - 1]
     sums_scale(rest, large[..rest.size], factor)

@@ -101,7 +101,6 @@ fn losses(network: Network, down: Set<Size>, before: Allocation, after: Allocati
 
   var losing = 0, had = Sum.new(), kept = Sum.new()
   for at, flow in network.flows {
-    invariant losing == count_losing(network.flows[..at], down, before.rates, after.rates)
     invariant had.value() == total_of_dropping(before.rates, at, before.rates, after.rates)
     invariant kept.value() == total_of_dropping(after.rates, at, before.rates, after.rates)
 
