@@ -12,9 +12,10 @@ from fractions import Fraction
 LINKS = 400
 FLOWS = 8000
 AMPLE = 1_000_000  # more than all the demands together
+DUCT = [f"l{n}" for n in range(0, 60, 6)]
 
 Flow = namedtuple("Flow", "weight minimum demand paths")
-Answer = namedtuple("Answer", "rates levels bottlenecks")
+Answer = namedtuple("Answer", "rates levels bottlenecks link_rows")
 
 
 def random_flow(rng, link_names):
@@ -27,15 +28,16 @@ def start(flow):
     return min(flow.minimum, flow.demand)
 
 
-def run(capacities, flows, *arguments):
+def run(capacities, flows, *arguments, exit_code=0):
     lines = [f"link {name} {capacity}" for name, capacity in capacities.items()]
+    lines.append(f"group duct {' '.join(DUCT)}")
     for name, flow in flows.items():
         lines.append(f"flow {name} weight {flow.weight} minimum {flow.minimum} demand {flow.demand}")
         lines += [f"path {part} {' '.join(links)}" for part, links in flow.paths]
     command = [os.environ["PROGRAM"], *arguments]
-    return subprocess.run(
-        command, input="\n".join(lines), stdout=subprocess.PIPE, text=True, check=True
-    ).stdout
+    result = subprocess.run(command, input="\n".join(lines), stdout=subprocess.PIPE, text=True)
+    assert result.returncode == exit_code, result.returncode
+    return result.stdout
 
 
 def rows(table):
@@ -75,7 +77,7 @@ def checked_rates(capacities, flows):
         assert load <= capacity, link
         full = "yes" if load == capacity else "no"
         link_rows.append([link, decimal(load), decimal(capacity), full, str(load)])
-        highest = max(levels[name] for name in parts)
+        highest = max((levels[name] for name in parts), default=0)
         for name in parts:
             if load == capacity and levels[name] == highest and rates[name] < flows[name].demand:
                 bottlenecks[name].append(link)
@@ -90,25 +92,30 @@ def checked_rates(capacities, flows):
     # Python prints a fraction in lowest terms, so this checks those too.
     assert rows(flow_table) == flow_rows
     assert rows(link_table) == link_rows
-    return Answer(rates, levels, bottlenecks)
+    return Answer(rates, levels, bottlenecks, link_rows)
 
 
 def check_changes(counts, table, before, after):
-    changed = {"gains": [], "loses": []}
+    """A flow that is missing from `after` has been cut off."""
+    changed = {"gains": [], "loses": [], "cut off": []}
     for name, was in before.rates.items():
-        now = after.rates[name]
-        if now != was:
+        if name not in after.rates:
+            numbers = [decimal(was), decimal(was), "0.000"]
+            limit = f"{listed(before.bottlenecks[name])} -> (no path)"
+            changed["cut off"].append([name, "cut off", *numbers, limit, f"{was} -> 0"])
+        elif (now := after.rates[name]) != was:
             effect = "gains" if now > was else "loses"
             old, new = listed(before.bottlenecks[name]), listed(after.bottlenecks[name])
             numbers = [decimal(abs(now - was)), decimal(was), decimal(now)]
             limit = new if new == old else f"{old} -> {new}"
             changed[effect].append([name, effect, *numbers, limit, f"{was} -> {now}"])
 
-    gaining, losing = len(changed["gains"]), len(changed["loses"])
+    gaining, losing, cut_off = map(len, changed.values())
     assert gaining and losing
-    unchanged = FLOWS - gaining - losing
-    assert counts == f"Flows: {gaining} gaining, {losing} losing, {unchanged} unchanged"
-    assert rows(table) == changed["gains"] + changed["loses"]
+    unchanged = FLOWS - gaining - losing - cut_off
+    cuts = f"{cut_off} cut off, " if cut_off else ""
+    assert counts == f"Flows: {gaining} gaining, {losing} losing, {cuts}{unchanged} unchanged"
+    assert rows(table) == changed["gains"] + changed["loses"] + changed["cut off"]
 
 
 def guaranteed(parts, flows):
@@ -157,10 +164,59 @@ def check_night(capacities, day_flows, link):
     check_handovers(handover_table, points, after, capacities[link])
 
 
-def main():
+def rerouted(flows, down):
+    """Returns just the flows that have a path left. No path here has a fraction of 0."""
+    left = {}
+    for name, flow in flows.items():
+        surviving = [(part, links) for part, links in flow.paths if set(links).isdisjoint(down)]
+        total = sum(part for part, _ in surviving)
+        if surviving:
+            left[name] = flow._replace(paths=[(part / total, links) for part, links in surviving])
+    return left
+
+
+def check_failure(capacities, flows, before):
+    after = checked_rates(capacities, rerouted(flows, DUCT))
+    report = run(capacities, flows, "fail", "-", "duct", exit_code=4)
+    heading, counts, change_table, lost, link_table = report.split("\n\n")
+    assert heading == f"Down: {', '.join(DUCT)}"
+    check_changes(counts, change_table, before, after)
+    assert lost.splitlines() == [
+        f"{name} loses its guarantee of {flow.minimum}"
+        for name, flow in flows.items()
+        if name not in after.rates and flow.minimum
+    ]
+    assert rows(link_table) == [
+        [link, "0.000", capacity, "down", "0"] if link in DUCT else [link, load, capacity, *rest]
+        for link, load, capacity, *rest in after.link_rows
+    ]
+
+
+def check_survey(capacities, flows):
+    """Checks that every failure has a row, and every cell of the first few and the last."""
+    before = checked_rates(capacities, flows)
+    surveyed = rows(run(capacities, flows, "survey", "-", exit_code=4))
+    assert sorted(row[0] for row in surveyed) == sorted([*capacities, "duct"])
+    harms = []
+    for failure, *cells in surveyed[:4] + surveyed[-1:]:
+        after = checked_rates(capacities, rerouted(flows, DUCT if failure == "duct" else [failure]))
+        cut_off = [name for name in flows if name not in after.rates]
+        lost = sum(flows[name].minimum > 0 for name in cut_off)
+        losing = sum(rate < before.rates[name] for name, rate in after.rates.items())
+        drop = sum(max(rate - after.rates.get(name, 0), 0) for name, rate in before.rates.items())
+        assert cells == [str(len(cut_off)), str(lost), str(losing), decimal(drop), "none"], failure
+        harms.append((lost, drop))
+    assert harms == sorted(harms, reverse=True)
+
+
+def random_network(link_count, flow_count):
     rng = random.Random(1)
-    capacities = {f"l{n}": rng.randint(400, 4000) for n in range(LINKS)}
-    flows = {f"f{n}": random_flow(rng, list(capacities)) for n in range(FLOWS)}
+    capacities = {f"l{n}": rng.randint(400, 4000) for n in range(link_count)}
+    return capacities, {f"f{n}": random_flow(rng, list(capacities)) for n in range(flow_count)}
+
+
+def main():
+    capacities, flows = random_network(LINKS, FLOWS)
     before = checked_rates(capacities, flows)
     firsts = Counter(links[0] for links in before.bottlenecks.values() if links)
     [(busiest, _)] = firsts.most_common(1)
@@ -195,6 +251,10 @@ def main():
     )
 
     check_night(capacities, flows, busiest)
+    check_failure(capacities, flows, before)
+
+    # A survey solves the network once for each link, so it gets a smaller one.
+    check_survey(*random_network(LINKS // 4, FLOWS // 4))
 
 
 main()

@@ -26,6 +26,10 @@ sed 's/demand/minimum 6 demand/' in.net > overloaded.net
 expect_exit 1 "$PROGRAM" rates - < overloaded.net
 expect_text err 'guarantees overload a: they need 12, and it has 10'
 
+sed 's/demand/minimum 1 demand/' in.net > guaranteed.net
+expect_exit 4 "$PROGRAM" fail guaranteed.net a
+expect_text out 'g loses its guarantee of 1'
+
 expect_exit 2 "$PROGRAM" rates missing
 expect_text err 'no such file or folder'
 
@@ -35,6 +39,7 @@ expect_text err 'fairshare: the file declares no flow'
 if [ -w /dev/full ]; then
   expect_exit 3 sh -c '"$PROGRAM" rates in.net > /dev/full'
   expect_text err 'the output is incomplete'
+  expect_exit 3 sh -c '"$PROGRAM" survey guaranteed.net > /dev/full'
 fi
 
 expect_exit 0 "$PROGRAM" --help
