@@ -82,7 +82,7 @@ becomes, for example, `The guarantees on west need a capacity of 8.`
 
 ## A failure
 
-`fail FILE NAME...` takes one or more links or groups down together.
+`fail FILE NAME...` takes one or more links or groups down together. Repeats count once.
 
 - A path survives if none of its links is down. A capacity of 0 isn't down.
 - A flow's surviving paths share all its traffic, in proportion to their fractions. If those are all
@@ -91,7 +91,8 @@ becomes, for example, `The guarantees on west need a capacity of 8.`
   overload. Any minimum above 0 is a lost guarantee, even if it's idle.
 - The other flows follow the usual rules on their new fractions.
 
-Here the group `duct` holds two links:
+The report lists the flows that gain, lose and are cut off, each in the file's order. Here the group
+`duct` holds two links:
 
     $ out/fairshare fail examples/ring.net duct
     Down: north, spur
@@ -152,11 +153,13 @@ lost. Ties have links before groups, each in the file's order.
 The proofs begin at the words of the file's lines, and end at the numbers and lists that go into a
 report. They're about runs that finish, and don't rule out a crash. Guarantees always count in
 full, whatever the demands. Rates are *fair* if the guarantees fit on every link, and the rates keep
-all the rules under "Checked on every run".
+all the rules under "Checked on every run". After a failure, that goes for the rerouted network, in
+which a flow that is cut off has no minimum and no demand.
 
 **Proved:**
-- A file that is accepted gives a network with just the links, flows and paths that its lines
-  declare, and with the exact numbers written there. Each flow's fractions add up to 1.
+- A file that is accepted gives a network with just the links, groups, flows and paths that its
+  lines declare, and with the exact numbers written there. Each flow's fractions add up to 1. No
+  group is empty, or shares its name with a link or another group.
 - A file that declares no flow is never accepted.
 - A link's load is what the flows' paths send over it.
 - Adding, subtracting, multiplying, dividing and comparing fractions gives exact answers, whether or
@@ -178,9 +181,19 @@ all the rules under "Checked on every run".
 - The handovers that are listed are all those above the lower of today's and the proposed capacity,
   by rising capacity, with ties in the file's order. The links that take over are the next
   bottlenecks of the last handovers.
+- Flows are rerouted by the rules under "A failure". If the rerouted guarantees overload links,
+  exactly those are listed. Otherwise a link that's down carries nothing, and a flow that is cut off
+  gets 0.
+- No guarantee is lost silently: after a failure that has rates, each flow gets its minimum or its
+  demand, or else is on the list of lost guarantees. That list has exactly the flows that are cut
+  off and have a minimum above 0, in the file's order. A report from `fail` has the code 4 exactly
+  when there is one.
+- A survey has one row for each link and each group. Its counts, its rate lost and its overloads are
+  those of that failure, by the same rules as for `fail`.
 
 The takeover and the handovers are worked out from one set of rates that passed the check below,
-and from a sort whose order is checked on every call.
+and from a sort whose order is checked on every call. The rates before and after a failure pass that
+check too.
 
 **Checked on every run,** by a check that is proved to accept only rates that keep these rules. If
 it ever refused, the command would crash and print no rates.
@@ -198,14 +211,18 @@ it ever refused, the command would crash and print no rates.
 - Splitting the file into lines and words, accepting every good file, and refusing the other
   mistakes in one, such as a repeated flow name.
 - That exact numbers are printed in lowest terms.
-- Reading the command line, and turning the results into text and exit codes, including the choice
-  of an upgrade's closing sentence. All that both commands print is compared with the model on
-  generated networks. A script checks every cell of their tables for 8,000 flows with Python's
-  fractions, and tries the takeover capacity and a hair less. It checks the rates and handovers
-  again with idle guarantees.
+- The order of a survey's rows, and that each printed row agrees with what `fail` prints.
+- Reading the command line, finding the links that its names stand for, and turning the results into
+  text and exit codes, including the choice of an upgrade's closing sentence. All that the commands
+  print is compared with the model on generated networks. A script checks every cell of the tables
+  of `rates`, `upgrade` and `fail` for 8,000 flows with Python's fractions, and tries the takeover
+  capacity and a hair less. It checks the rates and handovers again with idle guarantees, and five
+  rows of a survey of 2,000 flows.
 
 Exact rates get longer as bottlenecks depend on each other, and that sets the time. On random
 networks with small whole weights, `rates` took 0.1 s for 200 links and 5,000 flows, 1 s for 1,000
 and 20,000, and 15 s for 2,000 and 100,000, where it printed 160 MB. Many different denominators
 cost far more: with weights such as 1/48213 and splits such as 317/1204, 200 links and 5,000 flows
-took 20 s and printed 105 MB. `upgrade` takes about three times as long.
+took 20 s and printed 105 MB. `upgrade` takes about three times as long, and `fail` about twice.
+`survey` solves the network again for each link and group, on all cores. On four, it took 12 s for
+200 links and 5,000 flows, and 45 s for 400 and 8,000.
