@@ -1,7 +1,14 @@
 # Notes
 
 ## Open questions
-None.
+- **What should `policers` do when the nearest step breaks a rule?** Its ticket asks for the nearest
+  step, and flows then send at their settings. But rounding up can overload a link or pass a demand,
+  and rounding down can cut a guarantee. Two flows that share a link of 7 would each get 4. The
+  ticket doesn't waive rules 1 and 2, so they win: on just those inputs, some settings aren't the
+  nearest, and each is named on standard error. Would you rather have a refusal?
+- **May a setting be above its flow's demand?** Rule 2 says no. So if a flow's demand is at or below
+  its minimum, and isn't a whole number of steps, it has no setting and `policers` refuses. A
+  setting that is only a ceiling could be rounded up there.
 
 ## Rules that must always hold
 1. No link ever carries more than its capacity.
@@ -19,6 +26,11 @@ None.
    network.
 9. No guarantee is lost silently.
 10. Each survey row agrees with `fail` for that name.
+11. Every policer setting that's printed is a whole number of steps. Settings keep rules 1 and 2, but
+    needn't keep 3 and 4.
+12. The loads that `policers` shows are exactly those that the printed settings give.
+13. If the nearest steps keep rules 1 and 2, they are the settings. A step is refused as too coarse
+    only if no settings could keep those rules.
 
 ## Other rules
 - A guarantee is a head start, and not a floor: rate = minimum + weight × level. A flow with a large
@@ -66,3 +78,12 @@ None.
 - A flow that is rerouted, but keeps its rate, counts as unchanged and isn't listed.
 - Failures that overload have no rate lost, so a survey orders them by guarantees lost alone.
 - If a report can't be written, the exit code says that, and not that a guarantee is lost.
+- If the nearest steps break a rule, each flow starts from its fair rate rounded down, or its
+  guarantee rounded up if that is more. If that overloads a link, its flows all give up the same
+  share of their steps above their guarantees, and keep whole steps. A flow on several such links
+  gives up the largest share.
+- Flows then take what room is left, first to get back what they gave up, and then to reach their
+  nearest steps, within their demands. Each time, the flow furthest below its fair rate goes first
+  and takes all that fits, with ties in the file's order.
+- Settings that aren't the nearest still exit with 0. A step that is too coarse exits with 1.
+- A policer setting doesn't cover the part of a guarantee that its flow leaves idle.
