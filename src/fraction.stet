@@ -23,7 +23,19 @@ pub fn Fraction.whole(n: u64) -> Fraction {
   Fraction { top: Nat.from_u64(n), bottom: Nat.from_u64(1) }
 }
 
+pub fn Fraction.from_nat(n: Nat) -> Fraction {
+  claim result.value() == ratio.of(n.value(), 1)
+
+  Fraction { top: n, bottom: Nat.from_u64(1) }
+}
+
 pub fn Fraction.zero() -> Fraction { Fraction.whole(0) }
+
+pub fn Fraction.half() -> Fraction {
+  claim result.value() == ratio.of(1, 2)
+
+  Fraction { top: Nat.from_u64(1), bottom: Nat.from_u64(2) }
+}
 
 pub fn Fraction.is_zero(self) -> Bool {
   claim result == (@value() == ratio.zero())
@@ -95,6 +107,16 @@ pub fn Fraction.over(self, divisor: Positive) -> Fraction {
   inverse = Fraction { top: divisor.bottom, bottom: divisor.top }
   proof inverse_undoes(self, inverse, divisor)
   @times(inverse)
+}
+
+pub fn Fraction.floor(self) -> Nat {
+  claim ratio.of(result.value(), 1).at_most(@value())
+  claim @value().below(ratio.of(result.value() + 1, 1))
+
+  whole = (@top.div_rem(@bottom) else panic("a denominator isn't zero")).quotient
+  proof ratio.order_of(@top.value(), @bottom.value(), whole.value(), 1)
+  proof ratio.order_of(@top.value(), @bottom.value(), whole.value() + 1, 1)
+  whole
 }
 
 // A running total. Rates share long denominators, and canceling after each term would take most of

@@ -1,0 +1,65 @@
+// Amounts in whole steps, which is how a policer takes a rate.
+import big { Nat }
+import ./fraction { Fraction, Positive }
+import ./ratio { Ratio }
+
+pub spec fn worth(count: Int, step: Fraction) -> Ratio {
+  require count >= 0
+
+  step.value().times(ratio.of(count, 1))
+}
+
+pub proof fn more_are_worth_more(a: Int, b: Int, step: Positive) {
+  require a >= 0, b >= 0
+  claim worth(a, step).below(worth(b, step)) == (a < b)
+
+  ratio.order_of(a, 1, b, 1)
+  ratio.scaling_keeps_order(step.value(), ratio.of(a, 1), ratio.of(b, 1))
+}
+
+pub fn amount(count: Nat, step: Fraction) -> Fraction {
+  claim result.value() == worth(count.value(), step)
+
+  step.times(Fraction.from_nat(count))
+}
+
+// Rounds down.
+pub fn within(limit: Fraction, step: Positive) -> Nat {
+  claim worth(result.value(), step).at_most(limit.value())
+  claim limit.value().below(worth(result.value() + 1, step))
+
+  exact = limit.over(step)
+  count = exact.floor()
+  proof ratio.products_commute(exact.value(), step.value())
+  proof ratio.scaling_keeps_order(step.value(), exact.value(), ratio.of(count.value(), 1))
+  proof ratio.scaling_keeps_order(step.value(), exact.value(), ratio.of(count.value() + 1, 1))
+  count
+}
+
+// These are the fewest steps that are worth at least `need`.
+pub spec fn just_cover(count: Nat, need: Ratio, step: Fraction) -> Bool {
+  need.at_most(worth(count.value(), step))
+    and (count.value() == 0 or worth(count.value() - 1, step).below(need))
+}
+
+// Rounds up.
+pub fn covering(need: Fraction, step: Positive) -> Nat {
+  claim just_cover(result, need.value(), step)
+
+  count = within(need, step)
+  proof more_are_worth_more(max(count.value() - 1, 0), count.value(), step)
+  if amount(count, step) == need { count } else { count.add(Nat.from_u64(1)) }
+}
+
+// The rate is at most half a step below what these steps are worth, and less than half above.
+pub spec fn are_nearest(count: Nat, rate: Ratio, step: Fraction) -> Bool {
+  raised = rate.plus(step.value().times(ratio.of(1, 2)))
+  worth(count.value(), step).at_most(raised) and raised.below(worth(count.value() + 1, step))
+}
+
+// A half rounds up.
+pub fn nearest(rate: Fraction, step: Positive) -> Nat {
+  claim are_nearest(result, rate.value(), step)
+
+  within(rate.plus(step.times(Fraction.half())), step)
+}
