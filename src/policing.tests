@@ -1,0 +1,43 @@
+import ./parser
+
+fn in_steps_of_one(text: Str) -> Settings {
+  network = parser.parse(text)
+  settings(network, allocation.allocate(network), Fraction.whole(1))
+}
+
+fn Settings.summary(self) -> Text { "{@counts} {@rates} {@loads}" }
+
+fn two_flows(capacity: Str, first: Str, second: Str) -> Text {
+  "link a {capacity}\nflow x {first}\npath 1 a\nflow y {second}\npath 1 a"
+}
+
+test "the nearest steps are used if they keep the rules" {
+  expect in_steps_of_one(two_flows("10", "demand 9", "weight 2 demand 9")).summary()
+    == "[3, 7] [3, 7] [10]"
+}
+
+test "settings don't overload a link, cut a guarantee or pass a demand" {
+  expect in_steps_of_one(two_flows("7", "demand 9", "demand 9")).summary() == "[4, 3] [4, 3] [7]"
+  expect in_steps_of_one(two_flows("3.4", "minimum 0.3 demand 9", "weight 99 demand 9")).summary()
+    == "[1, 2] [1, 2] [3]"
+  expect in_steps_of_one(two_flows("9", "demand 2.5", "demand 1")).summary() == "[2, 1] [2, 1] [3]"
+}
+
+test "a step is too coarse if a flow has none from its guarantee to its demand" {
+  first = each("minimum 1.2 demand 1.9", "minimum 5 demand 1.5")
+  expect in_steps_of_one(two_flows("9", first, "demand 1")) fails TooCoarse {
+    flows: [0],
+    links: [],
+  }
+}
+
+test "a step is too coarse if the guarantees only fit before they're rounded up" {
+  expect in_steps_of_one(
+    two_flows("3", "minimum 1.5 demand 9", "minimum 1.5 demand 9")
+  ) fails TooCoarse { flows: [], links: [Overload { link: 0, .. }] }
+}
+
+test "the idle part of a guarantee needs no steps" {
+  expect in_steps_of_one(two_flows("3", "minimum 1.5 demand 0", "minimum 1.5 demand 9")).summary()
+    == "[0, 3] [0, 3] [3]"
+}
