@@ -2,16 +2,17 @@ import cli
 import io
 import system
 import ./allocation { Allocation, Overloaded }
-import ./fraction { Fraction }
+import ./fraction { Fraction, Positive }
 import ./network { Network }
 import ./parser
+import ./policing
 import ./report
 import ./rerouting
 import ./survey
 import ./upgrade
 
 // Computes exact weighted fair rates for traffic that shares links. A FILE of - is standard input.
-// A CAPACITY is written as 10, 2.5 or 10/3.
+// A CAPACITY or a STEP is written as 10, 2.5 or 10/3.
 data Options { command: Command }
 
 type Command =
@@ -20,6 +21,7 @@ type Command =
   | upgrade(file: cli.FileOrDash, link: Text, capacity: Fraction)
   | fail(file: cli.FileOrDash, name: Names)  // show what happens if these links or groups fail
   | survey(file: cli.FileOrDash)  // fail each link and each group alone, and list the worst first
+  | policers(file: cli.FileOrDash, step: Fraction)  // print each flow's setting in whole steps
 
 type Names = List<Text> where it.size > 0
 
@@ -30,7 +32,7 @@ const bad_input: u8 = 2
 const output_lost: u8 = 3
 const guarantee_lost: u8 = 4
 
-type Report { text: Text, exit_code: u8 = 0 }
+type Report { text: Text, exit_code: u8 = 0, warnings: List<Text> = [] }
 
 type Failure { exit_code: u8, messages: List<Text> }
 
@@ -117,25 +119,45 @@ fn survey_report(network: Network) -> Report {
   }
 }
 
+fn policer_report(file: cli.FileOrDash, given_step: Fraction) -> Report {
+  step = Positive.of(copy given_step) else fail failure(bad_input, "the step must be above 0")
+  network = read_network(file)
+  fair = fair_rates(network)
+  settings = policing.settings(network, fair, step) catch e {
+    fail Failure { exit_code: overloaded, messages: report.too_coarse(network, e) }
+  }
+
+  Report {
+    text: report.policers(network, fair, settings),
+    warnings: report.departures(network, fair, step, settings),
+  }
+}
+
 fn run(command: Command) -> u8 {
   output = match command {
     :rates(file) => rates_report(read_network(file))
     :upgrade(file, link, capacity) => upgrade_report(read_network(file), link, capacity)
     :fail(file, names) => outage_report(read_network(file), names)
     :survey(file) => survey_report(read_network(file))
+    :policers(file, step) => policer_report(file, step)
   }
 
   io.with_stdout(print => print(output.text)) catch e {
     fail failure(output_lost, "the output is incomplete: {e}")
   }
 
+  log(output.warnings)
   output.exit_code
+}
+
+fn log(messages: [Text]) {
+  for message in messages { Log.line("fairshare: {system.unquoted_line(message)}") }
 }
 
 fn main() -> u8 {
   options = cli.read<Options>("fairshare") catch e { return cli.report(e) }
   run(options.command) catch e {
-    for message in e.messages { Log.line("fairshare: {system.unquoted_line(message)}") }
+    log(e.messages)
     e.exit_code
   }
 }

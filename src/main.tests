@@ -468,7 +468,7 @@ test "an overload before any failure is refused, even if the failure would cure 
   input = "link a 10\nlink b 20\nflow x minimum 11 demand 11\npath 1 a\npath 0 b"
   stderr = "fairshare: guarantees overload a: they need 11, and it has 10\n"
   with_tool(() => {
-    expect run_command(each("fail - a", "survey -"), input: input)
+    expect run_command(each("fail - a", "survey -", "policers - 1"), input: input)
       == CommandResult { exit_code: 1, stderr }
   })
 }
@@ -534,6 +534,236 @@ test "a survey exits with 4 for an overload, even if no guarantee is lost" with 
 
   with_tool(() => {
     expect run_command("survey -", input: input) == printed(expected, exit_code: 4)
+  })
+}
+
+test "policer settings are the nearest whole steps to the fair rates" with scenarios {
+  input = """
+    link a 10
+    flow web demand 20
+      path 1 a
+    flow video weight 2 demand 20
+      path 1 a
+    """
+
+  expected = """
+    flow   steps  setting  fair rate
+    web        3    3.000     ~3.333
+    video      7    7.000     ~6.667
+
+    link    load  capacity  full  exact load
+    a     10.000    10.000  yes   10
+    """
+
+  with_tool(() => {
+    expect run_command("policers - 1", input: input) == printed(expected)
+  })
+}
+
+test "settings may leave room on a full link, and groups are ignored" with scenarios {
+  input = """
+    link a 10
+    link idle 3
+    group duct a idle
+    flow x demand 8
+      path 1 a
+    flow y demand 8
+      path 1 a
+    flow z demand 8
+      path 1 a
+    """
+
+  expected = """
+    flow  steps  setting  fair rate
+    x        13    3.250     ~3.333
+    y        13    3.250     ~3.333
+    z        13    3.250     ~3.333
+
+    link   load  capacity  full  exact load
+    a     9.750    10.000  no    39/4
+    idle  0.000     3.000  no    0
+    """
+
+  with_tool(() => {
+    expect run_command("policers - 0.25", input: input) == printed(expected)
+  })
+}
+
+test "a setting half way between two steps rounds up" with scenarios {
+  input = """
+    link a 10
+    flow x weight 10 demand 9
+      path 1 a
+    flow y weight 13 demand 9
+      path 1 a
+    flow z weight 17 demand 9
+      path 1 a
+    """
+
+  expected = """
+    flow  steps  setting  fair rate
+    x         3    3.000      2.500
+    y         3    3.000      3.250
+    z         4    4.000      4.250
+
+    link    load  capacity  full  exact load
+    a     10.000    10.000  yes   10
+    """
+
+  with_tool(() => {
+    expect run_command("policers - 1", input: input) == printed(expected)
+  })
+}
+
+test "a setting is exact, and is marked only if three places can't show it" with scenarios {
+  input = """
+    link west 6
+    link east 8
+    link dark 0
+    flow video weight 3 minimum 2 demand 20
+      path 3/4 west
+      path 1/4 east
+    flow voice minimum 1 demand 2
+      path 1 east
+    flow web demand 9
+      path 1 west east
+    flow stuck demand 4
+      path 1 dark
+    """
+
+  expected = """
+    flow   steps  setting  fair rate
+    video      9    6.000     ~6.154
+    voice      3    2.000      2.000
+    web        2   ~1.333     ~1.385
+    stuck      0    0.000      0.000
+
+    link    load  capacity  full  exact load
+    west  ~5.833     6.000  no    35/6
+    east  ~4.833     8.000  no    29/6
+    dark   0.000     0.000  yes   0
+    """
+
+  with_tool(() => {
+    expect run_command("policers - 2/3", input: input) == printed(expected)
+  })
+}
+
+test "a setting goes by the exact rate and not its decimal, and may be 0" with scenarios {
+  input = """
+    link a 2.4996
+    link b 0.4
+    flow near demand 5
+      path 1 a
+    flow tiny demand 5
+      path 1 b
+    """
+
+  expected = """
+    flow  steps  setting  fair rate
+    near      2    2.000     ~2.500
+    tiny      0    0.000      0.400
+
+    link   load  capacity  full  exact load
+    a     2.000    ~2.500  no    2
+    b     0.000     0.400  no    0
+    """
+
+  with_tool(() => {
+    expect run_command("policers - 1", input: input) == printed(expected)
+  })
+}
+
+test "a wrong step is reported in preference to any mistake in the file" with scenarios {
+  file = each("backbone.net", "missing.net", "-")
+  with_tool(() => {
+    for zero in ["0", "0.00", "0/3"] {
+      expect run_command("policers {file} {zero}", input: "link a")
+        == refused("the step must be above 0")
+    }
+
+    for word in ["fast", "-1", "1/0"] {
+      expect run_command("policers {file} {word}", input: "link a")
+        == refused("STEP isn't valid (see --help)")
+    }
+  })
+}
+
+test "guarantees that overload a link get no settings" with scenarios {
+  input = "link a 10\nflow x minimum 6 demand 8\npath 1 a\nflow y minimum 5 demand 8\npath 1 a"
+  stderr = "fairshare: guarantees overload a: they need 11, and it has 10\n"
+  with_tool(() => {
+    expect run_command("policers - 1", input: input) == CommandResult { exit_code: 1, stderr }
+  })
+}
+
+test "a setting isn't the nearest if that would break a rule, and its flow is named"
+    with scenarios {
+  input = """
+    link a 7
+    link b 1.4
+    link c 9
+    flow x demand 9
+      path 1 a
+    flow y demand 9
+      path 1 a
+    flow voice minimum 0.2 demand 9
+      path 1 b
+    flow bulk weight 11 demand 9
+      path 1 b
+    flow web demand 2.5
+      path 1 c
+    """
+
+  stdout = """
+    flow   steps  setting  fair rate
+    x          4    4.000      3.500
+    y          3    3.000      3.500
+    voice      1    1.000      0.300
+    bulk       0    0.000      1.100
+    web        2    2.000      2.500
+
+    link   load  capacity  full  exact load
+    a     7.000     7.000  yes   7
+    b     1.000     1.400  no    1
+    c     2.000     9.000  no    2
+
+    """
+
+  stderr = """
+    fairshare: the steps for y are 3 and not 4, to fit its links
+    fairshare: the steps for voice are 1 and not 0, to keep its guarantee
+    fairshare: the steps for bulk are 0 and not 1, to fit its links
+    fairshare: the steps for web are 2 and not 3, to stay within its demand
+
+    """
+
+  with_tool(() => {
+    expect run_command("policers - 1", input: input) == CommandResult { stdout, stderr }
+  })
+}
+
+test "a step that is too coarse for the rules names each flow and link in the way" with scenarios {
+  input = """
+    link a 3
+    link b 9
+    flow x minimum 1.5 demand 9
+      path 1 a
+    flow y minimum 1.5 demand 9
+      path 1 a
+    flow voice minimum 1.2 demand 1.5
+      path 1 b
+    """
+
+  stderr = """
+    fairshare: no whole number of steps gives voice at least 6/5 and at most its demand of 3/2
+    fairshare: in whole steps, guarantees overload a: they need 4, and it has 3
+
+    """
+
+  with_tool(() => {
+    expect run_command("policers - 1", input: input) == CommandResult { exit_code: 1, stderr }
+    expect run_command("policers - 1/2", input: input).exit_code == 0
   })
 }
 
@@ -681,13 +911,15 @@ test "input that can't be used exits with 2" with scenarios {
 test "a file with no flow is refused" with scenarios {
   input = each("", "\n", "# flow f demand 1", "link b 1", "# exported at night\nlink a 10\n")
   with_tool(() => {
-    expect run_command(each("rates -", "upgrade - a 20", "fail - a", "survey -"), input: input)
-      == refused("the file declares no flow")
+    expect run_command(
+      each("rates -", "upgrade - a 20", "fail - a", "survey -", "policers - 1"),
+      input: input,
+    ) == refused("the file declares no flow")
   })
 }
 
 test "a mistake on a line is reported in preference to there being no flow" with scenarios {
-  command = each("rates -", "upgrade - a 20", "fail - a", "survey -")
+  command = each("rates -", "upgrade - a 20", "fail - a", "survey -", "policers - 1")
   with_tool(() => {
     expect run_command(command, input: "link a 10\nlink a 10")
       == refused("line 2: there is already a link named a")
@@ -735,6 +967,17 @@ test "fail and survey refuse a damaged file just as rates does" (position: u16, 
     } else {
       expect outcome == usual
     }
+  })
+}
+
+test "policers refuses a damaged file just as rates does" (position: u16, new_byte: u8)
+    with scenarios {
+  var input = copy ring
+  input[Int(position) % input.size] = new_byte
+  with_tool(() => {
+    usual = run_command("rates -", input: input)
+    outcome = run_command("policers - 1/100", input: input)
+    if usual.exit_code == 0 { expect outcome.exit_code == 0 } else { expect outcome == usual }
   })
 }
 

@@ -2,15 +2,17 @@
 // where it doesn't widen the others.
 import unicode
 import ./allocation { Allocation, is_fair }
-import ./fraction { Fraction }
+import ./fraction { Fraction, Positive }
 import ./loads { Overload }
 import ./network { Network }
+import ./policing { Settings, TooCoarse }
 import ./rerouting
+import ./steps
 import ./survey { Row }
 import ./upgrade { Study }
 
 pub fn rates(network: Network, fair: Allocation) -> Text {
-  rate_table(network, fair) + "\n" + load_table(network, fair, down: Set())
+  rate_table(network, fair) + "\n" + load_table(network, fair.loads, down: Set())
 }
 
 fn rate_table(network: Network, fair: Allocation) -> Text {
@@ -24,10 +26,10 @@ fn rate_table(network: Network, fair: Allocation) -> Text {
   unicode.format_table(flows, [:left, :right, :right])
 }
 
-fn load_table(network: Network, fair: Allocation, down: Set<Size>) -> Text {
+fn load_table(network: Network, carried: [Fraction], down: Set<Size>) -> Text {
   var links: List<List<Text>> = [["link", "load", "capacity", "full", "exact load"]]
   for at, link in network.links {
-    load = fair.loads[at]
+    load = carried[at]
     full = if down.has(at) { "down" } else if load == link.capacity { "yes" } else { "no" }
     links.push([link.name, load.decimal(), link.capacity.decimal(), full, "{load}"])
   }
@@ -67,7 +69,7 @@ pub fn outage(network: Network, down: Set<Size>, before: Allocation, after: Allo
   sections.push(changes(network, before, after, down))
   lost = lost_guarantees(network, down)
   if not lost.is_empty() { sections.push(lost.join("\n") + "\n") }
-  sections.push(load_table(network, after, down))
+  sections.push(load_table(network, after.loads, down))
   sections.join("\n")
 }
 
@@ -92,6 +94,55 @@ pub fn survey_table(network: Network, found: [Row]) -> Text {
   }
 
   unicode.format_table(rows, [:left, :right, :right, :right, :right])
+}
+
+pub fn policers(network: Network, fair: Allocation, settings: Settings) -> Text {
+  var rows: List<List<Text>> = [["flow", "steps", "setting", "fair rate"]]
+  for at, flow in network.flows {
+    setting = settings.rates[at].decimal()
+    rows.push([flow.name, "{settings.counts[at]}", setting, fair.rates[at].decimal()])
+  }
+
+  unicode.format_table(rows, [:left, :right, :right, :right])
+    + "\n"
+    + load_table(network, settings.loads, down: Set())
+}
+
+// Returns a line for each flow whose setting isn't the nearest to its fair rate.
+pub fn departures(
+  network: Network,
+  fair: Allocation,
+  step: Positive,
+  settings: Settings,
+) -> List<Text> {
+  var lines = List<Text>()
+  for at, flow in network.flows {
+    (count, nearest) = (settings.counts[at], steps.nearest(fair.rates[at], step))
+    if count == nearest { continue }
+
+    reason = if count.compare(nearest) > 0 {
+      "to keep its guarantee"
+    } else if count == steps.within(flow.demand, step) {
+      "to stay within its demand"
+    } else {
+      "to fit its links"
+    }
+
+    lines.push("the steps for {flow.name} are {count} and not {nearest}, {reason}")
+  }
+
+  lines
+}
+
+// Returns a line for each flow and each link.
+pub fn too_coarse(network: Network, found: TooCoarse) -> List<Text> {
+  flows = found.flows.map(at => {
+    flow = network.flows[at]
+    "no whole number of steps gives {flow.name} at least {flow.starting_rate()} and at most its "
+      + "demand of {flow.demand}"
+  })
+
+  flows + overloads(network, found.links).map(line => "in whole steps, {line}")
 }
 
 // Lists the flows that gain, those that lose, and then those that are cut off. An upgrade has no
