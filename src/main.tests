@@ -833,6 +833,30 @@ test "all that is printed for a failure in a mesh matches the model" with scenar
   })
 }
 
+fn expect_settings_as_in_model(plan: Plan, steps: [Number]) {
+  with_tool(() => {
+    for step in steps {
+      expect run_command("policers - {step}", input: plan.file())
+        == model_output.policers(plan, step)
+    }
+  })
+}
+
+test "the settings for a small network match the model" (sketch: Sketch) with scenarios {
+  expect_settings_as_in_model(sketch.plan(), [number(1, 4), number(2, 3)])
+}
+
+test "the settings for a busy network match the model" with scenarios {
+  set_time_limit(120s)
+  expect_settings_as_in_model(model.random_plan(u64(each(0..30))), [number(1, 3), number(2)])
+}
+
+// A mesh has little room beyond its guarantees, so rounding those up often costs other flows steps.
+test "the settings for a mesh match the model" with scenarios {
+  set_time_limit(120s)
+  expect_settings_as_in_model(model.random_mesh(u64(each(0..100))), [number(1, 3), number(1)])
+}
+
 test "a survey of a small network matches the model" (sketch: Sketch) with scenarios {
   plan = sketch.plan()
   with_tool(() => {

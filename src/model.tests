@@ -41,17 +41,20 @@ pub fn Number.times(self, other: Number) -> Number {
   reduced(@top.mul(other.top), @bottom.mul(other.bottom))
 }
 
-fn Number.over(self, positive: Number) -> Number {
+pub fn Number.over(self, positive: Number) -> Number {
   reduced(@top.mul(positive.bottom), @bottom.mul(positive.top))
 }
 
 pub fn Number.is_below(self, other: Number) -> Bool { @minus(other).top.sign() < 0 }
 
+pub fn Number.floor(self) -> Int {
+  divided(@top, @bottom).to_int() else panic("a model's number is small")
+}
+
 // Three places, with a half rounded up, and a mark if anything was lost.
 pub fn Number.decimal(self) -> Text {
   scaled = @times(number(1000))
-  raised = scaled.plus(number(1, 2))
-  thousandths = divided(raised.top, raised.bottom).to_int() else panic("a model's number is small")
+  thousandths = scaled.plus(number(1, 2)).floor()
   mark = if scaled == number(thousandths) { "" } else { "~" }
   "{mark}{thousandths / 1000}.{(thousandths % 1000).zero_pad(3)}"
 }
@@ -150,6 +153,10 @@ pub fn Plan.flows_on(self, link: Int) -> List<Int> {
   List.filled_by(@flows.size, flow => flow).filter(flow => @flows[flow].part_on(link) != number(0))
 }
 
+pub fn Flow.start(self) -> Number {
+  if @demand.is_below(@minimum) { @demand } else { @minimum }
+}
+
 fn Flow.part_on(self, link: Int) -> Number {
   var part = number(0)
   for path in @paths {
@@ -182,8 +189,7 @@ pub data Answer {
 
 // Raises all the rates together, freezing each flow when it is satisfied or meets a full link.
 pub fn Plan.solve(self) -> Answer {
-  var rates =
-    @flows.map(flow => if flow.demand.is_below(flow.minimum) { flow.demand } else { flow.minimum })
+  var rates = @flows.map(flow => flow.start())
   var speeds = @flows.map(flow => flow.weight)  // 0 once the flow is frozen
   var bottlenecks = List.filled(@flows.size, List<Int>())
   var rates_on_freezing = List.filled(@flows.size, List<Number>())
@@ -236,6 +242,61 @@ pub fn Plan.rerouted(self, down: [Int]) -> Plan {
   }
 
   Plan { capacities: @capacities, flows }
+}
+
+pub fn Number.nearest_steps(self, step: Number) -> Int { @over(step).plus(number(1, 2)).floor() }
+
+pub fn in_steps(counts: [Int], step: Number) -> List<Number> {
+  counts.map(count => step.times(number(count)))
+}
+
+// For each flow, the fewest steps that cover its guarantee.
+pub fn Plan.least_steps(self, step: Number) -> List<Int> {
+  @flows.map(flow => -number(0).minus(flow.start()).over(step).floor())
+}
+
+pub fn Plan.allows(self, rates: [Number]) -> Bool {
+  for at, flow in @flows {
+    if rates[at].is_below(flow.start()) or flow.demand.is_below(rates[at]) { return false }
+  }
+
+  @links().all(link => not @capacities[link].is_below(@load(link, rates)))
+}
+
+// Follows NOTES.md, one step at a time. The least steps have to be allowed.
+pub fn Plan.policer_steps(self, fair: [Number], step: Number) -> List<Int> {
+  nearest = fair.map(rate => rate.nearest_steps(step))
+  if @allows(in_steps(nearest, step)) { return nearest }
+
+  (flows, least) = (List.filled_by(fair.size, flow => flow), @least_steps(step))
+  down = flows.map(flow => max(least[flow], fair[flow].over(step).floor()))
+  var counts = copy down
+  for link, capacity in @capacities {
+    (load, needed) = (@load(link, in_steps(down, step)), @load(link, in_steps(least, step)))
+    if not capacity.is_below(load) { continue }
+    share = capacity.minus(needed).over(load.minus(needed))
+    for flow in @flows_on(link) {
+      kept = number(down[flow] - least[flow]).times(share).floor()
+      counts[flow] = min(counts[flow], least[flow] + kept)
+    }
+  }
+
+  for targets in [down, nearest] {
+    rates = in_steps(counts, step)
+    var order = copy flows
+    order.sort_with((a, b) => fair[b].minus(rates[b]).is_below(fair[a].minus(rates[a])))
+    for flow in order {
+      while counts[flow] < targets[flow] {
+        counts[flow] += 1
+        if not @allows(in_steps(counts, step)) {
+          counts[flow] -= 1
+          break
+        }
+      }
+    }
+  }
+
+  counts
 }
 
 // A larger and busier network than a Sketch, in which one bottleneck leads to the next.

@@ -8,7 +8,7 @@ pub fn rates(plan: Plan) -> CommandResult {
   if not plan.overloaded_links().is_empty() { return refusal(plan) }
 
   answer = plan.solve()
-  CommandResult { stdout: "{rate_table(plan, answer)}\n{link_table(plan, answer, down: [])}" }
+  CommandResult { stdout: "{rate_table(plan, answer)}\n{link_table(plan, answer.rates, down: [])}" }
 }
 
 pub fn upgrade(plan: Plan, link: Int, capacity: Number) -> CommandResult {
@@ -54,7 +54,7 @@ pub fn outage(plan: Plan, down: [Int]) -> CommandResult {
   var stdout = "Down: {named(plan.links().filter(link => down.has(link)))}\n\n"
   stdout.add(changes(plan.solve(), after, cut_off) + "\n")
   if not lost.is_empty() { stdout.add(lost.join("") + "\n") }
-  stdout.add(link_table(rerouted, answer, down))
+  stdout.add(link_table(rerouted, answer.rates, down))
   CommandResult { exit_code: if lost.is_empty() { 0 } else { 4 }, stdout }
 }
 
@@ -98,6 +98,51 @@ fn survey_row(plan: Plan, before: Answer, name: Str, down: [Int]) -> SurveyRow {
 
   cells += ["{losing}", rate_lost.decimal(), "none"]
   SurveyRow { cells, overloads: false, guarantees_lost, rate_lost }
+}
+
+pub fn policers(plan: Plan, step: Number) -> CommandResult {
+  if plan.flows.is_empty() or not plan.overloaded_links().is_empty() { return rates(plan) }
+
+  lowest = model.in_steps(plan.least_steps(step), step)
+  if not plan.allows(lowest) { return too_coarse(plan, lowest) }
+
+  fair = plan.solve().rates
+  counts = plan.policer_steps(fair, step)
+  settings = model.in_steps(counts, step)
+  var rows: List<List<Text>> = [["flow", "steps", "setting", "fair rate"]], stderr = ""
+  for flow, count in counts {
+    rows.push(["f{flow}", "{count}", settings[flow].decimal(), fair[flow].decimal()])
+    nearest = fair[flow].nearest_steps(step)
+    start = "fairshare: the steps for f{flow} are {count} and not {nearest}"
+    if count > nearest { stderr.add("{start}, to keep its guarantee\n") }
+    if count < nearest {
+      is_capped = plan.flows[flow].demand.is_below(settings[flow].plus(step))
+      stderr.add(
+        "{start}, to {if is_capped { "stay within its demand" } else { "fit its links" }}\n"
+      )
+    }
+  }
+
+  table = unicode.format_table(rows, [:left, :right, :right, :right])
+  CommandResult { stdout: "{table}\n{link_table(plan, settings, down: [])}", stderr }
+}
+
+fn too_coarse(plan: Plan, lowest: [Number]) -> CommandResult {
+  var stderr = ""
+  for at, flow in plan.flows {
+    if not flow.demand.is_below(lowest[at]) { continue }
+    stderr.add("fairshare: no whole number of steps gives f{at} at least {flow.start()} ")
+    stderr.add("and at most its demand of {flow.demand}\n")
+  }
+
+  for link, capacity in plan.capacities {
+    need = plan.load(link, lowest)
+    if not capacity.is_below(need) { continue }
+    stderr.add("fairshare: in whole steps, guarantees overload l{link}: ")
+    stderr.add("they need {need}, and it has {capacity}\n")
+  }
+
+  CommandResult { exit_code: 1, stderr }
 }
 
 pub data Handover { flow: Int, capacity: Number, next: List<Int> }
@@ -145,10 +190,10 @@ fn rate_table(plan: Plan, answer: Answer) -> Text {
   unicode.format_table(rows, [:left, :right, :right])
 }
 
-fn link_table(plan: Plan, answer: Answer, down: [Int]) -> Text {
+fn link_table(plan: Plan, sent: [Number], down: [Int]) -> Text {
   var rows: List<List<Text>> = [["link", "load", "capacity", "full", "exact load"]]
   for link, capacity in plan.capacities {
-    load = plan.load(link, answer.rates)
+    load = plan.load(link, sent)
     full = if load.is_below(capacity) { "no" } else { "yes" }
     state = if down.has(link) { "down" } else { full }
     rows.push(["l{link}", load.decimal(), capacity.decimal(), state, "{load}"])
