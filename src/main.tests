@@ -851,10 +851,14 @@ test "the settings for a busy network match the model" with scenarios {
   expect_settings_as_in_model(model.random_plan(u64(each(0..30))), [number(1, 3), number(2)])
 }
 
-// A mesh has little room beyond its guarantees, so rounding those up often costs other flows steps.
 test "the settings for a mesh match the model" with scenarios {
   set_time_limit(120s)
   expect_settings_as_in_model(model.random_mesh(u64(each(0..100))), [number(1, 3), number(1)])
+}
+
+test "the settings for a crowd of small guarantees match the model" with scenarios {
+  set_time_limit(120s)
+  expect_settings_as_in_model(model.random_crowd(u64(each(0..40))), [number(1)])
 }
 
 test "a survey of a small network matches the model" (sketch: Sketch) with scenarios {

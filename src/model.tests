@@ -345,3 +345,24 @@ pub fn random_mesh(seed: u64) -> Plan {
   plan.capacities = plan.links().map(link => plan.guaranteed(link).plus(number(rng.below(7))))
   plan
 }
+
+// Three links that carry many small guarantees beside a few large flows. In steps of 1 the
+// guarantees fit, but only at the large flows' cost.
+pub fn random_crowd(seed: u64) -> Plan {
+  var rng = random.new(seed)
+  var plan = Plan { capacities: List.filled_by(3, _ => number(0)), flows: [] }
+  for _ in 0..14 {
+    links = List.filled_by(1 + rng.below(2), _ => rng.below(3))
+    is_small = rng.below(2) == 0
+    plan.flows.push(Flow {
+      weight: if is_small { number(1, 100) } else { number(1 + rng.below(5)) },
+      minimum: number(if is_small { 1 } else { 0 }, 10),
+      demand: number(30),
+      paths: [Path { fraction: number(1), links }],
+    })
+  }
+
+  lowest = in_steps(plan.least_steps(number(1)), number(1))
+  plan.capacities = plan.links().map(link => plan.load(link, lowest).plus(number(rng.below(90), 3)))
+  plan
+}
