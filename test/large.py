@@ -6,6 +6,7 @@ import os
 import random
 import re
 import subprocess
+import tempfile
 from collections import Counter, namedtuple
 from fractions import Fraction
 
@@ -28,14 +29,15 @@ def start(flow):
     return min(flow.minimum, flow.demand)
 
 
-def run(capacities, flows, *arguments, exit_code=0):
+def run(capacities, flows, *arguments, exit_code=0, stderr=None):
     lines = [f"link {name} {capacity}" for name, capacity in capacities.items()]
     lines.append(f"group duct {' '.join(DUCT)}")
     for name, flow in flows.items():
         lines.append(f"flow {name} weight {flow.weight} minimum {flow.minimum} demand {flow.demand}")
         lines += [f"path {part} {' '.join(links)}" for part, links in flow.paths]
     command = [os.environ["PROGRAM"], *arguments]
-    result = subprocess.run(command, input="\n".join(lines), stdout=subprocess.PIPE, text=True)
+    text = "\n".join(lines)
+    result = subprocess.run(command, input=text, stdout=subprocess.PIPE, stderr=stderr, text=True)
     assert result.returncode == exit_code, result.returncode
     return result.stdout
 
@@ -209,6 +211,61 @@ def check_survey(capacities, flows):
     assert harms == sorted(harms, reverse=True)
 
 
+def run_policers(capacities, flows, step, exit_code):
+    """Returns standard output and standard error."""
+    with tempfile.TemporaryFile("w+") as log:
+        report = run(capacities, flows, "policers", "-", str(step), exit_code=exit_code, stderr=log)
+        log.seek(0)
+        return report, log.read()
+
+
+def check_policers(capacities, flows, fair, step):
+    """Checks the printed steps against the rules, and every other cell against those steps."""
+    report, log = run_policers(capacities, flows, step, exit_code=0)
+    named = re.findall(r"the steps for (\S+) are (\d+) and not (\d+)", log)
+    flow_table, link_table = report.split("\n\n")
+    counts = {row[0]: int(row[1]) for row in rows(flow_table)}
+    assert rows(flow_table) == [
+        [name, str(counts[name]), decimal(counts[name] * step), decimal(fair.rates[name])]
+        for name in flows
+    ]
+
+    link_rows, blocked = [], set()
+    for link, parts in parts_by_link(capacities, flows).items():
+        load = sum(part * counts[name] * step for name, part in parts.items())
+        capacity = capacities[link]
+        assert load <= capacity, link
+        full = "yes" if load == capacity else "no"
+        link_rows.append([link, decimal(load), decimal(capacity), full, str(load)])
+        blocked.update(name for name, part in parts.items() if load + part * step > capacity)
+    assert rows(link_table) == link_rows
+
+    # A setting isn't the nearest only if one step closer to that would break a rule.
+    departures = []
+    for name, flow in flows.items():
+        count, nearest = counts[name], math.floor(fair.rates[name] / step + Fraction(1, 2))
+        assert start(flow) <= count * step <= flow.demand, name
+        if count > nearest:
+            assert (count - 1) * step < start(flow), name
+        if count < nearest:
+            assert (count + 1) * step > flow.demand or name in blocked, name
+        if count != nearest:
+            departures.append((name, str(count), str(nearest)))
+    assert departures and named == departures
+
+
+def check_too_coarse(capacities, flows, step):
+    """Some flows have no whole step from their guarantees to their demands."""
+    report, log = run_policers(capacities, flows, step, exit_code=1)
+    assert not report
+    assert log.splitlines() == [
+        f"fairshare: no whole number of steps gives {name} at least {start(flow)} "
+        f"and at most its demand of {flow.demand}"
+        for name, flow in flows.items()
+        if math.ceil(start(flow) / step) * step > flow.demand
+    ]
+
+
 def random_network(link_count, flow_count):
     rng = random.Random(1)
     capacities = {f"l{n}": rng.randint(400, 4000) for n in range(link_count)}
@@ -252,6 +309,9 @@ def main():
 
     check_night(capacities, flows, busiest)
     check_failure(capacities, flows, before)
+    for step in [Fraction(1), Fraction(1, 7), Fraction(1, 10**30)]:
+        check_policers(capacities, flows, before, step)
+    check_too_coarse(capacities, flows, Fraction(3, 7))
 
     # A survey solves the network once for each link, so it gets a smaller one.
     check_survey(*random_network(LINKS // 4, FLOWS // 4))
