@@ -46,14 +46,44 @@ pub spec fn are_safe(network: Network, step: Fraction, settings: Settings) -> Bo
   }
 }
 
+pub spec fn are_nearest(settings: Settings, fair: Allocation, step: Fraction) -> Bool {
+  settings.counts.size == fair.rates.size and every at, count in settings.counts {
+    steps.are_nearest(count, fair.rates[at].value(), step)
+  }
+}
+
+// Each flow has just the steps that its guarantee needs.
+spec fn are_lowest(network: Network, step: Fraction, settings: Settings) -> Bool {
+  add_up(network, step, settings) and every at, flow in network.flows {
+    steps.just_cover(settings.counts[at], flow.start(), step)
+  }
+}
+
 pub fn settings(network: Network, fair: Allocation, step: Positive) -> Settings {
   claim if succeeds { are_safe(network, step, result) }
+  claim every other: Settings {
+    if are_safe(network, step, other) {
+      succeeds and if are_nearest(other, fair, step) { are_nearest(result, fair, step) }
+    }
+  }
 
   nearest = settings_for(network, step, fair.rates.map(rate => steps.nearest(rate, step)))
   if keep_the_rules(network, nearest) { return nearest }
 
+  prove every other: Settings {
+    if are_nearest(other, fair, step) { not are_safe(network, step, other) }
+  } by {
+    nearest_are_alike(network, fair, step, nearest, other)
+  }
+
   lowest = lowest_settings(network, step)
-  if not keep_the_rules(network, lowest) { fail obstacles(network, lowest) }
+  if not keep_the_rules(network, lowest) {
+    prove every other: Settings { not are_safe(network, step, other) } by {
+      lowest_are_safest(network, step, lowest, other)
+    }
+
+    fail obstacles(network, lowest)
+  }
 
   fitted = settings_for(network, step, fitting.counts(network, fair.rates, step, lowest.counts))
   if not keep_the_rules(network, fitted) { panic("fitting keeps the rules") }
@@ -68,12 +98,17 @@ fn settings_for(network: Network, step: Fraction, take counts: List<Nat>) -> Set
   Settings { loads: network.links.map(link => loads.carried(link, rates)), counts, rates }
 }
 
-// Gives each flow just the steps that its guarantee needs.
 fn lowest_settings(network: Network, step: Positive) -> Settings {
+  claim are_lowest(network, step, result)
+
   settings_for(network, step, network.flows.map(flow => steps.covering(flow.starting_rate(), step)))
 }
 
 fn keep_the_rules(network: Network, settings: Settings) -> Bool {
+  claim every step: Fraction {
+    if add_up(network, step, settings) { result == are_safe(network, step, settings) }
+  }
+
   for at, link in network.links {
     if link.capacity.is_below(settings.loads[at]) { return false }
   }
@@ -98,4 +133,59 @@ fn obstacles(network: Network, lowest: Settings) -> TooCoarse {
   }
 
   found
+}
+
+proof fn nearest_are_alike(
+  network: Network,
+  fair: Allocation,
+  step: Positive,
+  one: Settings,
+  other: Settings,
+) {
+  require add_up(network, step, one), are_nearest(one, fair, step)
+  claim if are_nearest(other, fair, step) and are_safe(network, step, other) {
+    are_safe(network, step, one)
+  }
+
+  if are_nearest(other, fair, step) and are_safe(network, step, other) {
+    prove every at in 0..network.flows.size {
+      one.rates[at].value() == other.rates[at].value()
+    } by {
+      (a, b) = (one.counts[at].value(), other.counts[at].value())
+      steps.more_are_worth_more(a, b + 1, step)
+      steps.more_are_worth_more(b, a + 1, step)
+    }
+
+    less_fits_too(network, step, one, other)
+  }
+}
+
+proof fn lowest_are_safest(network: Network, step: Positive, lowest: Settings, other: Settings) {
+  require are_lowest(network, step, lowest)
+  claim if are_safe(network, step, other) { are_safe(network, step, lowest) }
+
+  if are_safe(network, step, other) {
+    prove every at in 0..network.flows.size {
+      lowest.rates[at].value().at_most(other.rates[at].value())
+    } by {
+      (a, b) = (lowest.counts[at].value(), other.counts[at].value())
+      steps.more_are_worth_more(max(a - 1, 0), b, step)
+      steps.more_are_worth_more(b, a, step)
+    }
+
+    less_fits_too(network, step, lowest, other)
+  }
+}
+
+proof fn less_fits_too(network: Network, step: Positive, low: Settings, high: Settings) {
+  require add_up(network, step, low), are_safe(network, step, high)
+  require every at in 0..network.flows.size {
+    low.rates[at].value().at_most(high.rates[at].value())
+  }
+
+  claim every at, link in network.links {
+    low.loads[at].value().at_most(link.capacity.value())
+  } by {
+    loads.load_rises_with_rates(link.crossings, low.rates, high.rates)
+  }
 }

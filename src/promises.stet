@@ -4,8 +4,10 @@ import ./allocation { Allocation, is_fair, is_full }
 import ./fraction { Fraction }
 import ./loads { load }
 import ./network { Network }
+import ./policing { Settings }
 import ./ratio
 import ./rerouting
+import ./steps
 import ./takeover
 import ./totals
 import ./traffic
@@ -193,4 +195,32 @@ pub proof fn no_guarantee_is_lost_silently(
   claim if not rerouting.has_path_left(terms, down) { rate == ratio.zero() }
 
   ratio.adding_never_lowers(terms.start(), terms.weight.value().times(after.levels[flow].value()))
+}
+
+// With every flow sending at its setting, the paths put just the load that's shown on each link.
+pub proof fn settings_overfill_no_link(
+  network: Network,
+  step: Fraction,
+  settings: Settings,
+  link: Size,
+) {
+  require policing.are_safe(network, step, settings), link < network.links.size
+
+  sent = traffic.on_link(network.flows, link, settings.rates)
+  claim sent.at_most(network.links[link].capacity.value()) and sent == settings.loads[link].value()
+
+  traffic.load_is_what_paths_send(network, link, settings.rates)
+}
+
+pub proof fn settings_cut_no_guarantee(
+  network: Network,
+  step: Fraction,
+  settings: Settings,
+  flow: Size,
+) {
+  require policing.are_safe(network, step, settings), flow < network.flows.size
+
+  (terms, rate) = (network.flows[flow], steps.worth(settings.counts[flow].value(), step))
+  claim terms.minimum.value().at_most(rate) or rate == terms.demand.value()
+  claim rate.at_most(terms.demand.value())
 }

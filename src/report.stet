@@ -97,6 +97,9 @@ pub fn survey_table(network: Network, found: [Row]) -> Text {
 }
 
 pub fn policers(network: Network, fair: Allocation, settings: Settings) -> Text {
+  proved require is_fair(network, fair)
+  proved require any step: Fraction { policing.are_safe(network, step, settings) }
+
   var rows: List<List<Text>> = [["flow", "steps", "setting", "fair rate"]]
   for at, flow in network.flows {
     setting = settings.rates[at].decimal()
