@@ -13,7 +13,6 @@ pub proof fn more_are_worth_more(a: Int, b: Int, step: Positive) {
   require a >= 0, b >= 0
   claim worth(a, step).below(worth(b, step)) == (a < b)
 
-  ratio.order_of(a, 1, b, 1)
   ratio.scaling_keeps_order(step.value(), ratio.of(a, 1), ratio.of(b, 1))
 }
 
@@ -30,9 +29,7 @@ pub fn within(limit: Fraction, step: Positive) -> Nat {
 
   exact = limit.over(step)
   count = exact.floor()
-  proof ratio.products_commute(exact.value(), step.value())
   proof ratio.scaling_keeps_order(step.value(), exact.value(), ratio.of(count.value(), 1))
-  proof ratio.scaling_keeps_order(step.value(), exact.value(), ratio.of(count.value() + 1, 1))
   count
 }
 
