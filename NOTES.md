@@ -85,5 +85,4 @@
 - Flows then take what room is left, first to get back what they gave up, and then to reach their
   nearest steps, within their demands. Each time, the flow furthest below its fair rate goes first
   and takes all that fits, with ties in the file's order.
-- Settings that aren't the nearest still exit with 0. A step that is too coarse exits with 1.
 - A policer setting doesn't cover the part of a guarantee that its flow leaves idle.

@@ -25,7 +25,7 @@ Build it with `stet release -o out/fairshare`.
 
 - `link NAME CAPACITY` declares a link. A name is any one word.
 - `group NAME LINK...` names one or more links that fail together, such as those in one duct. Its
-  name can't be that of a link or another group. `rates` and `upgrade` ignore groups.
+  name can't be that of a link or another group. Only `fail` and `survey` use groups.
 - `flow NAME` takes a `demand`, and optionally a `weight` (1) and a `minimum` (0), in any order.
 - `path FRACTION LINK...` sends that fraction of the flow above it over those links. A flow's
   fractions have to add up to exactly 1.
@@ -137,12 +137,43 @@ links, those are listed, and `losing` and `rate lost` are `-`.
 The worst come first: failures that overload, then by more guarantees lost, then by more exact rate
 lost. Ties have links before groups, each in the file's order.
 
+## Policer settings
+
+`policers FILE STEP` gives each flow's rate in whole steps, to load into the routers. STEP is any
+number above 0, in the file's unit. A setting is the exact fair rate, taken to the nearest whole
+number of steps, and a half rounds up. The links' loads are those with every flow sending at its
+setting, so a link that the fair rates fill may have room left.
+
+    $ out/fairshare policers examples/backbone.net 0.5
+    flow    steps  setting  fair rate
+    video      17    8.500      8.800
+    backup      7    3.500      3.400
+    cloud      18    9.000      9.100
+    voice       3    1.500      1.500
+    web         8    4.000      3.900
+
+    link     load  capacity  full  exact load
+    west    9.875    10.000  no    79/8
+    core   11.875    12.000  no    95/8
+    east   14.000    14.000  yes   14
+    spare   2.125     5.000  no    17/8
+    fairshare: the steps for video are 17 and not 18, to fit its links
+
+Settings are always *safe*: they overload no link, and give each flow at least its minimum or its
+demand, whichever is less, and at most its demand. If the nearest steps aren't safe, some flows get
+others, and each of those is named on standard error, as video is above. A flow gets more only to
+keep its guarantee. It gets less only if one more step would exceed its demand or overload a link.
+Where many guarantees are rounded up, that may cost another flow several steps.
+
+If no settings are safe, the step is too coarse and is refused. Either a flow has no whole number of
+steps from its guarantee to its demand, or the guarantees overload a link once they're rounded up.
+
 ## Exit codes
 
 | Code | Meaning |
 |-|-|
 | 0 | The report was printed, and code 4 doesn't apply. |
-| 1 | The guarantees, counted in full, overload a link: for `upgrade` at the new capacity, for `fail` before or after the failure, and for `survey` before any. Each such link is named on standard error, followed by any guarantees that the failure loses, and no report is printed. |
+| 1 | The guarantees, counted in full, overload a link: for `upgrade` at the new capacity, for `fail` before or after the failure, and for `survey` before any. Each such link is named on standard error, followed by any guarantees that the failure loses, and no report is printed. `policers` also exits with 1 if its step is too coarse, and names each flow and link in the way. |
 | 2 | The command line or the file is wrong, or the file declares no flow or can't be read. |
 | 3 | The output couldn't be written. |
 | 4 | The report was printed, and the failure loses a guarantee, or some failure in the survey overloads a link or loses one. |
@@ -190,6 +221,10 @@ which a flow that is cut off has no minimum and no demand.
   when there is one.
 - A survey has one row for each link and each group. Its counts, its rate lost and its overloads are
   those of that failure, by the same rules as for `fail`.
+- A policer setting is exactly its whole number of steps times STEP, and the loads that go with the
+  settings are exactly what the flows' paths then send.
+- If the nearest steps are safe, they are the settings. A step is refused as too coarse only if no
+  settings are safe.
 
 The takeover and the handovers are worked out from one set of rates that passed the check below,
 and from a sort whose order is checked on every call. The rates before and after a failure pass that
@@ -205,6 +240,9 @@ it ever refused, the command would crash and print no rates.
 - A short flow could only get more at the cost of a flow that gets no more than it does, counted in
   the same way.
 
+Policer settings pass a check of their own on every run, which is proved to accept just those that
+are safe.
+
 **Only tested:**
 - That the solver always finds rates that pass the check. It's compared with a plain model on
   generated networks.
@@ -212,17 +250,19 @@ it ever refused, the command would crash and print no rates.
   mistakes in one, such as a repeated flow name.
 - That exact numbers are printed in lowest terms.
 - The order of a survey's rows, and that each printed row agrees with what `fail` prints.
+- Which settings are chosen when the nearest aren't safe, that those always pass their check, and
+  which flows and links are named on standard error.
 - Reading the command line, finding the links that its names stand for, and turning the results into
   text and exit codes, including the choice of an upgrade's closing sentence. All that the commands
   print is compared with the model on generated networks. A script checks every cell of the tables
-  of `rates`, `upgrade` and `fail` for 8,000 flows with Python's fractions, and tries the takeover
-  capacity and a hair less. It checks the rates and handovers again with idle guarantees, and five
-  rows of a survey of 2,000 flows.
+  of `rates`, `upgrade`, `fail` and `policers` for 8,000 flows with Python's fractions, and tries
+  the takeover capacity and a hair less. It checks the rates and handovers again with idle
+  guarantees, and five rows of a survey of 2,000 flows.
 
 Exact rates get longer as bottlenecks depend on each other, and that sets the time. On random
 networks with small whole weights, `rates` took 0.1 s for 200 links and 5,000 flows, 1 s for 1,000
 and 20,000, and 15 s for 2,000 and 100,000, where it printed 160 MB. Many different denominators
 cost far more: with weights such as 1/48213 and splits such as 317/1204, 200 links and 5,000 flows
-took 20 s and printed 105 MB. `upgrade` takes about three times as long, and `fail` about twice.
-`survey` solves the network again for each link and group, on all cores. On four, it took 12 s for
-200 links and 5,000 flows, and 45 s for 400 and 8,000.
+took 20 s and printed 105 MB. `upgrade` takes about three times as long, `fail` about twice, and
+`policers` about a quarter longer. `survey` solves the network again for each link and group, on all
+cores. On four, it took 12 s for 200 links and 5,000 flows, and 45 s for 400 and 8,000.
