@@ -26,8 +26,8 @@
    network.
 9. No guarantee is lost silently.
 10. Each survey row agrees with `fail` for that name.
-11. Every policer setting that's printed is a whole number of steps. Settings keep rules 1 and 2, but
-    needn't keep 3 and 4.
+11. Every policer setting that's printed is a whole number of steps. Settings keep rules 1 and 2,
+    but needn't keep 3 and 4.
 12. The loads that `policers` shows are exactly those that the printed settings give.
 13. If the nearest steps keep rules 1 and 2, they are the settings. A step is refused as too coarse
     only if no settings could keep those rules.
