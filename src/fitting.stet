@@ -5,6 +5,7 @@ import big { Nat }
 import ./fraction { Fraction, Positive }
 import ./loads
 import ./network { Network }
+import ./policing { Settings }
 import ./steps
 
 // All that one flow's paths put on a link, as a part of its rate.
