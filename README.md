@@ -181,11 +181,17 @@ steps from its guarantee to its demand, or the guarantees overload a link once t
 
 ## What's proved, checked and tested
 
-The proofs begin at the words of the file's lines, and end at the numbers and lists that go into a
-report. They're about runs that finish, and don't rule out a crash. Guarantees always count in
-full, whatever the demands. Rates are *fair* if the guarantees fit on every link, and the rates keep
-all the rules under "Checked on every run". After a failure, that goes for the rerouted network, in
-which a flow that is cut off has no minimum and no demand.
+The proofs begin at the words of the file's lines, and end at the numbers that go into a report.
+They're about runs that finish, and don't rule out a crash. The rules below use these terms:
+- The guarantees *fit* a link if it can carry every minimum in full, whatever the demands.
+- Rates are *fair* if the guarantees fit every link, and the rates keep the four rules under
+  "Checked on every run". After a failure, that goes for the rerouted network, in which a flow that
+  is cut off has no minimum and no demand.
+- In an upgrade, a flow's *handover* is the capacity at which the link stops holding it back. The
+  *takeover* capacity is the last handover.
+- Policer settings are *safe* if they overload no link, and give each flow at least its minimum or
+  its demand, whichever is less, and at most its demand. So safe settings don't protect the idle
+  part of a guarantee, and may give 0 to a flow that has no minimum.
 
 **Proved:**
 - A file that is accepted gives a network with just the links, groups, flows and paths that its
@@ -198,17 +204,17 @@ which a flow that is cut off has no minimum and no demand.
   checked on every call.
 - A number is rounded to the nearest thousandth, a half up, and counts as exact only if nothing was
   lost.
-- A network is refused as overloaded exactly when the guarantees alone exceed a link's capacity,
-  and the links that are listed are exactly those. The same goes for an upgrade, at the proposed
-  capacity. An overload that the upgrade cures doesn't stop it.
+- A network is refused as overloaded exactly when the guarantees don't fit some link, and the links
+  that are listed are exactly those. The same goes for an upgrade, at the proposed capacity. An
+  overload that the upgrade cures doesn't stop it.
 - No network has two different sets of fair rates.
 - The takeover capacity is enough, and is the least that is. It carries the link's guarantees, and
   fair rates are the same at every capacity from there up. With any less, either the guarantees
   don't fit or the link holds some flow to a lower rate.
-- Each flow on the upgraded link has one handover capacity, which carries the link's guarantees.
-  Below it, if they still fit, the link is a bottleneck of that flow, which gets less. From there
-  up, the flow's rate doesn't change, and above it, its bottlenecks are exactly the next ones that
-  are given.
+- Each flow on the upgraded link has one handover, at which the guarantees fit. At any lower
+  capacity where they still fit, the link is a bottleneck of that flow, and the flow gets less. At
+  any higher one, the flow gets the same rate, and its bottlenecks are exactly those given under
+  `next bottleneck`.
 - The handovers that are listed are all those above the lower of today's and the proposed capacity,
   by rising capacity, with ties in the file's order. The links that take over are the next
   bottlenecks of the last handovers.
@@ -241,7 +247,7 @@ it ever refused, the command would crash and print no rates.
   the same way.
 
 Policer settings pass a check of their own on every run, which is proved to accept just those that
-are safe.
+are safe. So the command would crash rather than print unsafe ones.
 
 **Only tested:**
 - That the solver always finds rates that pass the check. It's compared with a plain model on
@@ -249,9 +255,11 @@ are safe.
 - Splitting the file into lines and words, accepting every good file, and refusing the other
   mistakes in one, such as a repeated flow name.
 - That exact numbers are printed in lowest terms.
+- Which flows `upgrade` and `fail` list and count as gaining, losing, cut off or unchanged, and the
+  `full` column for links.
 - The order of a survey's rows, and that each printed row agrees with what `fail` prints.
-- Which settings are chosen when the nearest aren't safe, that those always pass their check, and
-  which flows and links are named on standard error.
+- What `policers` does when the nearest steps aren't safe: that its settings always pass their
+  check, how close they are to the fair rates, and which flows and links it names on standard error.
 - Reading the command line, finding the links that its names stand for, and turning the results into
   text and exit codes, including the choice of an upgrade's closing sentence. All that the commands
   print is compared with the model on generated networks. A script checks every cell of the tables
