@@ -743,6 +743,76 @@ test "a setting isn't the nearest if that would break a rule, and its flow is na
   })
 }
 
+// Each flow is written as its name and its options, and has the one path over link a.
+fn on_one_link(capacity: Int, flows: [Str]) -> Text {
+  "link a {capacity}\n" + flows.map(flow => "flow {flow}\n  path 1 a\n").join("")
+}
+
+test "small customers keep their one step when guarantees are rounded up" with scenarios {
+  input = on_one_link(1152, [
+    "bulk weight 40 demand 5000",
+    "voice1 minimum 80 demand 200",
+    "voice2 minimum 80 demand 200",
+    "voice3 minimum 80 demand 200",
+    "voice4 minimum 80 demand 200",
+    "shop1 weight 4 demand 64",
+    "shop2 weight 4 demand 64",
+  ])
+
+  stdout = """
+    flow    steps  setting  fair rate
+    bulk        8  512.000    640.000
+    voice1      2  128.000     96.000
+    voice2      2  128.000     96.000
+    voice3      2  128.000     96.000
+    voice4      2  128.000     96.000
+    shop1       1   64.000     64.000
+    shop2       1   64.000     64.000
+
+    link      load  capacity  full  exact load
+    a     1152.000  1152.000  yes   1152
+
+    """
+
+  stderr = "fairshare: the steps for bulk are 8 and not 10, to fit its links\n"
+  with_tool(() => {
+    expect run_command("policers - 64", input: input) == CommandResult { stdout, stderr }
+  })
+}
+
+test "a flow whose fair rate is below one step takes none from a larger flow" with scenarios {
+  input = on_one_link(4, [
+    "tiny1 demand 9",
+    "tiny2 demand 9",
+    "tiny3 demand 9",
+    "tiny4 demand 9",
+    "bulk weight 4 demand 9",
+  ])
+
+  stdout = """
+    flow   steps  setting  fair rate
+    tiny1      1    1.000      0.500
+    tiny2      1    1.000      0.500
+    tiny3      0    0.000      0.500
+    tiny4      0    0.000      0.500
+    bulk       2    2.000      2.000
+
+    link   load  capacity  full  exact load
+    a     4.000     4.000  yes   4
+
+    """
+
+  stderr = """
+    fairshare: the steps for tiny3 are 0 and not 1, to fit its links
+    fairshare: the steps for tiny4 are 0 and not 1, to fit its links
+
+    """
+
+  with_tool(() => {
+    expect run_command("policers - 1", input: input) == CommandResult { stdout, stderr }
+  })
+}
+
 test "a step that is too coarse for the rules names each flow and link in the way" with scenarios {
   input = """
     link a 3
