@@ -366,3 +366,16 @@ pub fn random_crowd(seed: u64) -> Plan {
   plan.capacities = plan.links().map(link => plan.load(link, lowest).plus(number(rng.below(90), 3)))
   plan
 }
+
+// A crowd, and eight shops that ask for one or two steps of 1, with half on each of two paths.
+pub fn random_market(seed: u64) -> Plan {
+  var rng = random.new(seed), plan = random_crowd(seed)
+  for _ in 0..8 {
+    paths = List.filled_by(2, _ => Path { fraction: number(1, 2), links: [rng.below(3)] })
+    demand = number(2 + rng.below(3), 2)
+    shop = Flow { weight: number(1 + rng.below(3)), minimum: number(0), demand, paths }
+    plan.flows.insert(rng.below(plan.flows.size), shop)
+  }
+
+  plan
+}

@@ -1,3 +1,4 @@
+import ./model { Plan, number }
 import ./parser
 
 fn in_steps_of_one(text: Str) -> Settings {
@@ -40,4 +41,32 @@ test "a step is too coarse if the guarantees only fit before they're rounded up"
 test "the idle part of a guarantee needs no steps" {
   expect in_steps_of_one(two_flows("3", "minimum 1.5 demand 0", "minimum 1.5 demand 9")).summary()
     == "[0, 3] [0, 3] [3]"
+}
+
+// A flow that has earned a step is left at 0 only for the sake of guarantees, or of the one step of
+// a flow with a better right to it. This knows nothing of how the steps are fitted.
+fn expect_nobody_shut_out(plan: Plan) {
+  one = number(1)
+  counts = in_steps_of_one(plan.file()).counts.map(count => model.read_number("{count}").floor())
+  fair = plan.solve().rates
+  for flow, count in counts {
+    if count > 0 or fair[flow].is_below(one) { continue }
+
+    var kept = plan.least_steps(one)
+    for other, rate in fair {
+      is_ahead = fair[flow].is_below(rate) or (rate == fair[flow] and other < flow)
+      if is_ahead and counts[other] > 0 { kept[other] = max(kept[other], 1) }
+    }
+
+    kept[flow] = 1
+    rates = model.in_steps(kept, one)
+    expect plan.links().any(link => plan.capacities[link].is_below(plan.load(link, rates)))
+  }
+}
+
+test "no flow is shut out while another has steps to spare" {
+  set_time_limit(120s)
+  seed = u64(each(0..100))
+  expect_nobody_shut_out(model.random_crowd(seed))
+  expect_nobody_shut_out(model.random_market(seed))
 }
