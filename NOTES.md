@@ -1,11 +1,6 @@
 # Notes
 
 ## Open questions
-- **What should `policers` do when the nearest step breaks a rule?** Its ticket asks for the nearest
-  step, and flows then send at their settings. But rounding up can overload a link or pass a demand,
-  and rounding down can cut a guarantee. Two flows that share a link of 7 would each get 4. The
-  ticket doesn't waive rules 1 and 2, so they win: on just those inputs, some settings aren't the
-  nearest, and each is named on standard error. Would you rather have a refusal?
 - **May a setting be above its flow's demand?** Rule 2 says no. So if a flow's demand is at or below
   its minimum, and isn't a whole number of steps, it has no setting and `policers` refuses. A
   setting that is only a ceiling could be rounded up there.
@@ -31,6 +26,8 @@
 12. The loads that `policers` shows are exactly those that the printed settings give.
 13. If the nearest steps keep rules 1 and 2, they are the settings. A step is refused as too coarse
     only if no settings could keep those rules.
+14. A flow whose fair rate is at least one step is set to 0 only if that step can't fit beside the
+    rounded-up guarantees and the first steps of the flows ahead of it.
 
 ## Other rules
 - A guarantee is a head start, and not a floor: rate = minimum + weight × level. A flow with a large
@@ -78,10 +75,11 @@
 - A flow that is rerouted, but keeps its rate, counts as unchanged and isn't listed.
 - Failures that overload have no rate lost, so a survey orders them by guarantees lost alone.
 - If a report can't be written, the exit code says that, and not that a guarantee is lost.
-- If the nearest steps break a rule, each flow starts from its fair rate rounded down, or its
-  guarantee rounded up if that is more. If that overloads a link, its flows all give up the same
-  share of their steps above their guarantees, and keep whole steps. A flow on several such links
-  gives up the largest share.
+- If the nearest steps break a rule, each guarantee is rounded up and set aside, and then the first
+  steps that README.md describes. Each flow starts from its fair rate rounded down, or from what was
+  set aside for it if that is more. If that overloads a link, its flows all give up the same share
+  of their steps above what was set aside, and keep whole steps. A flow on several such links gives
+  up the largest share.
 - Flows then take what room is left, first to get back what they gave up, and then to reach their
   nearest steps, within their demands. Each time, the flow furthest below its fair rate goes first
   and takes all that fits, with ties in the file's order.

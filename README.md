@@ -163,7 +163,11 @@ Settings are always *safe*: they overload no link, and give each flow at least i
 demand, whichever is less, and at most its demand. If the nearest steps aren't safe, some flows get
 others, and each of those is named on standard error, as video is above. A flow gets more only to
 keep its guarantee. It gets less only if one more step would exceed its demand or overload a link.
-Where many guarantees are rounded up, that may cost another flow several steps.
+
+The rounded-up guarantees come first, and may cost another flow several steps. Next, each flow that
+is still at 0, and whose fair rate is at least one step, gets one step if that fits its links. The
+highest exact fair rate goes first, with ties in the file's order. A flow keeps that step as it
+would a guarantee.
 
 If no settings are safe, the step is too coarse and is refused. Either a flow has no whole number of
 steps from its guarantee to its demand, or the guarantees overload a link once they're rounded up.

@@ -1,6 +1,6 @@
-// Whole steps near the fair rates, for when the nearest ones would break a rule. Flows are rounded
-// down until every link fits, and then take back what room is left. The policing module checks the
-// result.
+// Whole steps near the fair rates, for when the nearest ones would break a rule. Guarantees and
+// first steps are set aside. Flows are rounded down until every link fits, and then take back what
+// room is left. The policing module checks the result.
 import big { Nat }
 import ./fraction { Fraction, Positive }
 import ./loads
@@ -29,14 +29,21 @@ pub fn counts(network: Network, fair: [Fraction], step: Positive, least: [Nat]) 
   })
 
   exact = fair.map(rate => rate.over(step))
-  var fitting = Fitting.new(network, step, scaled_to_fit(network, step, least, rounded_down))
+
+  // A flow that has earned a whole step gets one, if it fits, before any other gets more than its
+  // guarantee or its own first step.
+  var reserved = Fitting.new(network, step, least)
+  reserved.raise_toward(rounded_down.map(count => smaller(count, Nat.from_u64(1))), exact)
+
+  scaled = scaled_to_fit(network, step, reserved.counts, rounded_down)
+  var fitting = Fitting.new(network, step, scaled)
   fitting.raise_toward(rounded_down, exact)
   fitting.raise_toward(closest, exact)
   fitting.counts
 }
 
 // Guarantees that were rounded up may overload a link, even with all its other flows rounded down.
-// Then its flows all keep the same share of the steps that they want above their guarantees.
+// Then its flows all keep the same share of the steps that they want above their `least`.
 fn scaled_to_fit(network: Network, step: Positive, least: [Nat], wanted: [Nat]) -> List<Nat> {
   (low, high) = (least.map(Fraction.from_nat), wanted.map(Fraction.from_nat))
   var shares = List.filled(wanted.size, Fraction.whole(1))

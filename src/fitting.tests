@@ -47,6 +47,20 @@ test "flows share the cost of guarantees that are rounded up" {
   expect fitted("link a 24.6", flows) == "1 1 1 1 1 1 5 13"
 }
 
+test "first steps go to the highest fair rates, or the first of a tie" {
+  // The guarantees take four steps, and the other flows' fair rates are 1.4, 1.4 and 2.8.
+  guaranteed = List<Str>.filled(4, "weight 1/1000000 minimum 0.1 demand 1: a")
+  flows = guaranteed + ["demand 9: a", "demand 9: a", "weight 2 demand 9: a"]
+  expect fitted("link a 6", flows) == "1 1 1 1 1 0 1"
+}
+
+test "a first step that one link has no room for is left to the next flow on another" {
+  guaranteed = List<Str>.filled(3, "weight 1/1000000 minimum 0.1 demand 1: a b")
+  flows = guaranteed + ["weight 2 demand 9: a b", "demand 9: a"]
+  expect fitted("link a 4\nlink b 4", flows) == "1 1 1 1 0"
+  expect fitted("link a 4\nlink b 3.9", flows) == "1 1 1 0 1"
+}
+
 test "a flow may have to give up more steps than could be counted one at a time" {
   sliver = "1/1{"0".repeat(30)}"
   network = parser.parse("""

@@ -931,6 +931,11 @@ test "the settings for a crowd of small guarantees match the model" with scenari
   expect_settings_as_in_model(model.random_crowd(u64(each(0..40))), [number(1)])
 }
 
+test "the settings for shops in such a crowd match the model" with scenarios {
+  set_time_limit(120s)
+  expect_settings_as_in_model(model.random_market(u64(each(0..40))), [number(1)])
+}
+
 test "a survey of a small network matches the model" (sketch: Sketch) with scenarios {
   plan = sketch.plan()
   with_tool(() => {

@@ -263,12 +263,25 @@ pub fn Plan.allows(self, rates: [Number]) -> Bool {
   @links().all(link => not @capacities[link].is_below(@load(link, rates)))
 }
 
+// The rounded-up guarantees, and then one step for each flow at 0 that has earned it, if it fits.
+fn Plan.reserved_steps(self, fair: [Number], step: Number) -> List<Int> {
+  var counts = @least_steps(step), order = List.filled_by(fair.size, flow => flow)
+  order.sort_with((a, b) => fair[b].is_below(fair[a]))
+  for flow in order {
+    if counts[flow] > 0 or fair[flow].is_below(step) { continue }
+    counts[flow] = 1
+    if not @allows(in_steps(counts, step)) { counts[flow] = 0 }
+  }
+
+  counts
+}
+
 // Follows NOTES.md, one step at a time. The least steps have to be allowed.
 pub fn Plan.policer_steps(self, fair: [Number], step: Number) -> List<Int> {
   nearest = fair.map(rate => rate.nearest_steps(step))
   if @allows(in_steps(nearest, step)) { return nearest }
 
-  (flows, least) = (List.filled_by(fair.size, flow => flow), @least_steps(step))
+  (flows, least) = (List.filled_by(fair.size, flow => flow), @reserved_steps(fair, step))
   down = flows.map(flow => max(least[flow], fair[flow].over(step).floor()))
   var counts = copy down
   for link, capacity in @capacities {
