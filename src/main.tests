@@ -813,6 +813,82 @@ test "a flow whose fair rate is below one step takes none from a larger flow" wi
   })
 }
 
+test "a setting may be a demand rounded up to a whole step" with scenarios {
+  input = on_one_link(1000, [
+    "web demand 60",
+    "bank minimum 128 demand 70",
+    "line minimum 100 demand 100",
+    "mail demand 70",
+  ])
+
+  stdout = """
+    flow  steps  setting  fair rate
+    web       1   64.000     60.000
+    bank      2  128.000     70.000
+    line      2  128.000    100.000
+    mail      1   64.000     70.000
+
+    link     load  capacity  full  exact load
+    a     384.000  1000.000  no    384
+
+    """
+
+  stderr = "fairshare: the steps for bank are 2 and not 1, to keep its guarantee\n"
+  with_tool(() => {
+    expect run_command("policers - 64", input: input) == CommandResult { stdout, stderr }
+  })
+}
+
+test "a setting above its demand loads its link in full" with scenarios {
+  input = on_one_link(6, [
+    "alarm1 minimum 0.1 demand 0.1",
+    "alarm2 minimum 0.1 demand 0.1",
+    "alarm3 minimum 0.1 demand 0.1",
+    "alarm4 minimum 0.1 demand 0.1",
+    "x demand 9",
+    "y demand 9",
+    "z weight 2 demand 9",
+  ])
+
+  stdout = """
+    flow    steps  setting  fair rate
+    alarm1      1    1.000      0.100
+    alarm2      1    1.000      0.100
+    alarm3      1    1.000      0.100
+    alarm4      1    1.000      0.100
+    x           1    1.000      1.400
+    y           0    0.000      1.400
+    z           1    1.000      2.800
+
+    link   load  capacity  full  exact load
+    a     6.000     6.000  yes   6
+
+    """
+
+  stderr = """
+    fairshare: the steps for alarm1 are 1 and not 0, to keep its guarantee
+    fairshare: the steps for alarm2 are 1 and not 0, to keep its guarantee
+    fairshare: the steps for alarm3 are 1 and not 0, to keep its guarantee
+    fairshare: the steps for alarm4 are 1 and not 0, to keep its guarantee
+    fairshare: the steps for y are 0 and not 1, to fit its links
+    fairshare: the steps for z are 1 and not 3, to fit its links
+
+    """
+
+  with_tool(() => {
+    expect run_command("policers - 1", input: input) == CommandResult { stdout, stderr }
+  })
+}
+
+test "a demand that is rounded up past its link's capacity is refused for that alone"
+    with scenarios {
+  input = on_one_link(100, ["line minimum 70 demand 70"])
+  stderr = "fairshare: in whole steps, guarantees overload a: they need 128, and it has 100\n"
+  with_tool(() => {
+    expect run_command("policers - 64", input: input) == CommandResult { exit_code: 1, stderr }
+  })
+}
+
 test "a step that is too coarse for the rules names each flow and link in the way" with scenarios {
   input = """
     link a 3
