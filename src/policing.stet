@@ -33,6 +33,7 @@ pub spec fn add_up(network: Network, step: Fraction, settings: Settings) -> Bool
     }
 }
 
+// A setting is a ceiling, so it may be its demand rounded up, which is less than a step more.
 pub spec fn are_safe(network: Network, step: Fraction, settings: Settings) -> Bool {
   if not add_up(network, step, settings) { return false }
 
@@ -42,7 +43,7 @@ pub spec fn are_safe(network: Network, step: Fraction, settings: Settings) -> Bo
 
   links_fit and every at, flow in network.flows {
     rate = settings.rates[at].value()
-    flow.start().at_most(rate) and rate.at_most(flow.demand.value())
+    flow.start().at_most(rate) and rate.below(flow.demand.value().plus(step.value()))
   }
 }
 
@@ -64,6 +65,14 @@ pub fn settings(network: Network, fair: Allocation, step: Positive) -> Settings 
   claim every other: Settings {
     if are_safe(network, step, other) {
       succeeds and if are_nearest(other, fair, step) { are_nearest(result, fair, step) }
+    }
+  }
+
+  // Only a link can stand in the way.
+  claim if fails {
+    any lowest: Settings {
+      are_lowest(network, step, lowest)
+        and any at, link in network.links { link.capacity.value().below(lowest.loads[at].value()) }
     }
   }
 

@@ -221,6 +221,20 @@ pub proof fn settings_cut_no_guarantee(
   require policing.are_safe(network, step, settings), flow < network.flows.size
 
   (terms, rate) = (network.flows[flow], steps.worth(settings.counts[flow].value(), step))
-  claim terms.minimum.value().at_most(rate) or rate == terms.demand.value()
-  claim rate.at_most(terms.demand.value())
+  claim terms.minimum.value().at_most(rate) or terms.demand.value().at_most(rate)
+}
+
+// With one step fewer, any setting would hold its flow below its demand.
+pub proof fn settings_waste_no_step(
+  network: Network,
+  step: Fraction,
+  settings: Settings,
+  flow: Size,
+) {
+  require policing.are_safe(network, step, settings), flow < network.flows.size
+
+  (count, demand) = (settings.counts[flow].value(), network.flows[flow].demand.value())
+  claim count == 0 or steps.worth(count - 1, step).below(demand)
+
+  if count > 0 { steps.last_is_needed(count, step, demand) }
 }

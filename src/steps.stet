@@ -16,6 +16,18 @@ pub proof fn more_are_worth_more(a: Int, b: Int, step: Positive) {
   ratio.scaling_keeps_order(step.value(), ratio.of(a, 1), ratio.of(b, 1))
 }
 
+// Steps are worth less than a step above `need` exactly when all but the last fall short of it.
+pub proof fn last_is_needed(count: Int, step: Fraction, need: Ratio) {
+  require count > 0
+  claim worth(count, step).below(need.plus(step.value())) == worth(count - 1, step).below(need)
+
+  ratio.sum_of(count - 1, 1, 1, 1)
+  ratio.products_distribute(step.value(), ratio.of(count - 1, 1), ratio.one())
+  ratio.product_of(step.value().top, step.value().bottom, 1, 1)
+  prove worth(count, step) == worth(count - 1, step).plus(step.value())
+  ratio.adding_keeps_order(worth(count - 1, step), need, step.value())
+}
+
 pub fn amount(count: Nat, step: Fraction) -> Fraction {
   claim result.value() == worth(count.value(), step)
 
