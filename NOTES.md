@@ -1,9 +1,7 @@
 # Notes
 
 ## Open questions
-- **May a setting be above its flow's demand?** Rule 2 says no. So if a flow's demand is at or below
-  its minimum, and isn't a whole number of steps, it has no setting and `policers` refuses. A
-  setting that is only a ceiling could be rounded up there.
+None.
 
 ## Rules that must always hold
 1. No link ever carries more than its capacity.
@@ -21,11 +19,12 @@
    network.
 9. No guarantee is lost silently.
 10. Each survey row agrees with `fail` for that name.
-11. Every policer setting that's printed is a whole number of steps. Settings keep rules 1 and 2,
-    but needn't keep 3 and 4.
+11. Every policer setting that's printed is a whole number of steps. Settings are safe: they overload
+    no link, and each is at least its flow's minimum or demand, whichever is less, and at most its
+    demand rounded up to a whole step. They needn't keep rules 3 and 4.
 12. The loads that `policers` shows are exactly those that the printed settings give.
-13. If the nearest steps keep rules 1 and 2, they are the settings. A step is refused as too coarse
-    only if no settings could keep those rules.
+13. If the nearest steps are safe, they are the settings. A step is refused as too coarse only if the
+    rounded-up guarantees overload a link.
 14. A flow whose fair rate is at least one step is set to 0 only if that step can't fit beside the
     rounded-up guarantees and the first steps of the flows ahead of it.
 
@@ -75,12 +74,12 @@
 - A flow that is rerouted, but keeps its rate, counts as unchanged and isn't listed.
 - Failures that overload have no rate lost, so a survey orders them by guarantees lost alone.
 - If a report can't be written, the exit code says that, and not that a guarantee is lost.
-- If the nearest steps break a rule, each guarantee is rounded up and set aside, and then the first
+- If the nearest steps aren't safe, each guarantee is rounded up and set aside, and then the first
   steps that README.md describes. Each flow starts from its fair rate rounded down, or from what was
   set aside for it if that is more. If that overloads a link, its flows all give up the same share
   of their steps above what was set aside, and keep whole steps. A flow on several such links gives
   up the largest share.
 - Flows then take what room is left, first to get back what they gave up, and then to reach their
-  nearest steps, within their demands. Each time, the flow furthest below its fair rate goes first
-  and takes all that fits, with ties in the file's order.
+  nearest steps. Each time, the flow furthest below its fair rate goes first and takes all that
+  fits, with ties in the file's order.
 - A policer setting doesn't cover the part of a guarantee that its flow leaves idle.

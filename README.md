@@ -160,24 +160,24 @@ setting, so a link that the fair rates fill may have room left.
     fairshare: the steps for video are 17 and not 18, to fit its links
 
 Settings are always *safe*: they overload no link, and give each flow at least its minimum or its
-demand, whichever is less, and at most its demand. If the nearest steps aren't safe, some flows get
-others, and each of those is named on standard error, as video is above. A flow gets more only to
-keep its guarantee. It gets less only if one more step would exceed its demand or overload a link.
+demand, whichever is less. A setting is a ceiling, so it may be as high as its flow's demand rounded
+up to a whole step, and no higher. If the nearest steps aren't safe, some flows get others, and each
+of those is named on standard error, as video is above. A flow gets more only to keep its guarantee.
+It gets less only if one more step would overload a link.
 
 The rounded-up guarantees come first, and may cost another flow several steps. Next, each flow that
 is still at 0, and whose fair rate is at least one step, gets one step if that fits its links. The
 highest exact fair rate goes first, with ties in the file's order. A flow keeps that step as it
 would a guarantee.
 
-If no settings are safe, the step is too coarse and is refused. Either a flow has no whole number of
-steps from its guarantee to its demand, or the guarantees overload a link once they're rounded up.
+If the guarantees overload a link once they're rounded up, the step is too coarse and is refused.
 
 ## Exit codes
 
 | Code | Meaning |
 |-|-|
 | 0 | The report was printed, and code 4 doesn't apply. |
-| 1 | The guarantees, counted in full, overload a link: for `upgrade` at the new capacity, for `fail` before or after the failure, and for `survey` before any. Each such link is named on standard error, followed by any guarantees that the failure loses, and no report is printed. `policers` also exits with 1 if its step is too coarse, and names each flow and link in the way. |
+| 1 | The guarantees, counted in full, overload a link: for `upgrade` at the new capacity, for `fail` before or after the failure, and for `survey` before any. Each such link is named on standard error, followed by any guarantees that the failure loses, and no report is printed. `policers` also exits with 1 if its step is too coarse, and names each link in the way. |
 | 2 | The command line or the file is wrong, or the file declares no flow or can't be read. |
 | 3 | The output couldn't be written. |
 | 4 | The report was printed, and the failure loses a guarantee, or some failure in the survey overloads a link or loses one. |
@@ -194,8 +194,8 @@ They're about runs that finish, and don't rule out a crash. The rules below use 
 - In an upgrade, a flow's *handover* is the capacity at which the link stops holding it back. The
   *takeover* capacity is the last handover.
 - Policer settings are *safe* if they overload no link, and give each flow at least its minimum or
-  its demand, whichever is less, and at most its demand. So safe settings don't protect the idle
-  part of a guarantee, and may give 0 to a flow that has no minimum.
+  its demand, whichever is less, and at most its demand rounded up to a whole step. So safe settings
+  don't protect the idle part of a guarantee, and may give 0 to a flow that has no minimum.
 
 **Proved:**
 - A file that is accepted gives a network with just the links, groups, flows and paths that its
@@ -233,8 +233,8 @@ They're about runs that finish, and don't rule out a crash. The rules below use 
   those of that failure, by the same rules as for `fail`.
 - A policer setting is exactly its whole number of steps times STEP, and the loads that go with the
   settings are exactly what the flows' paths then send.
-- If the nearest steps are safe, they are the settings. A step is refused as too coarse only if no
-  settings are safe.
+- If the nearest steps are safe, they are the settings. A step is refused as too coarse only if the
+  rounded-up guarantees overload a link, so that no settings are safe.
 
 The takeover and the handovers are worked out from one set of rates that passed the check below,
 and from a sort whose order is checked on every call. The rates before and after a failure pass that

@@ -18,16 +18,12 @@ type Fitting {
   rooms: List<Fraction>,  // for each link, the capacity that is left
 }
 
-// Returns each flow's steps. `least` has those that cover its guarantee, which have to be within
-// its demand and fit on every link.
+// Returns each flow's steps. `least` has those that cover its guarantee, which have to fit on every
+// link.
 pub fn counts(network: Network, fair: [Fraction], step: Positive, least: [Nat]) -> List<Nat> {
   rounded_down =
     List.filled_by(fair.size, flow => larger(least[flow], steps.within(fair[flow], step)))
-  closest = List.filled_by(fair.size, flow => {
-    most = steps.within(network.flows[flow].demand, step)
-    larger(least[flow], smaller(steps.nearest(fair[flow], step), most))
-  })
-
+  closest = List.filled_by(fair.size, flow => larger(least[flow], steps.nearest(fair[flow], step)))
   exact = fair.map(rate => rate.over(step))
 
   // A flow that has earned a whole step gets one, if it fits, before any other gets more than its

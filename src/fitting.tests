@@ -35,9 +35,10 @@ test "no flow goes past its nearest step, even if there is room" {
   expect fitted("link a 10", ["demand 9: a", "demand 9: a", "demand 9: a"]) == "3 3 3"
 }
 
-test "a guarantee is rounded up, and a demand down" {
+test "a guarantee is rounded up, and a demand to the nearest step if that fits" {
   expect fitted("link a 3.3", ["minimum 2.1 demand 9: a", "weight 5 demand 9: a"]) == "3 0"
-  expect fitted("link a 10", ["demand 2.9: a"]) == "2"
+  expect fitted("link a 10", ["demand 2.9: a", "demand 2.4: a"]) == "3 2"
+  expect fitted("link a 2.95", ["demand 2.9: a"]) == "2"
 }
 
 test "flows share the cost of guarantees that are rounded up" {

@@ -721,12 +721,12 @@ test "a setting isn't the nearest if that would break a rule, and its flow is na
     y          3    3.000      3.500
     voice      1    1.000      0.300
     bulk       0    0.000      1.100
-    web        2    2.000      2.500
+    web        3    3.000      2.500
 
     link   load  capacity  full  exact load
     a     7.000     7.000  yes   7
     b     1.000     1.400  no    1
-    c     2.000     9.000  no    2
+    c     3.000     9.000  no    3
 
     """
 
@@ -734,7 +734,6 @@ test "a setting isn't the nearest if that would break a rule, and its flow is na
     fairshare: the steps for y are 3 and not 4, to fit its links
     fairshare: the steps for voice are 1 and not 0, to keep its guarantee
     fairshare: the steps for bulk are 0 and not 1, to fit its links
-    fairshare: the steps for web are 2 and not 3, to stay within its demand
 
     """
 
@@ -889,7 +888,7 @@ test "a demand that is rounded up past its link's capacity is refused for that a
   })
 }
 
-test "a step that is too coarse for the rules names each flow and link in the way" with scenarios {
+test "a step that is too coarse for the rules names just the links in the way" with scenarios {
   input = """
     link a 3
     link b 9
@@ -902,7 +901,6 @@ test "a step that is too coarse for the rules names each flow and link in the wa
     """
 
   stderr = """
-    fairshare: no whole number of steps gives voice at least 6/5 and at most its demand of 3/2
     fairshare: in whole steps, guarantees overload a: they need 4, and it has 3
 
     """

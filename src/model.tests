@@ -250,14 +250,18 @@ pub fn in_steps(counts: [Int], step: Number) -> List<Number> {
   counts.map(count => step.times(number(count)))
 }
 
+fn Number.steps_rounded_up(self, step: Number) -> Int { -number(0).minus(self).over(step).floor() }
+
 // For each flow, the fewest steps that cover its guarantee.
 pub fn Plan.least_steps(self, step: Number) -> List<Int> {
-  @flows.map(flow => -number(0).minus(flow.start()).over(step).floor())
+  @flows.map(flow => flow.start().steps_rounded_up(step))
 }
 
-pub fn Plan.allows(self, rates: [Number]) -> Bool {
+pub fn Plan.allows(self, counts: [Int], step: Number) -> Bool {
+  rates = in_steps(counts, step)
   for at, flow in @flows {
-    if rates[at].is_below(flow.start()) or flow.demand.is_below(rates[at]) { return false }
+    if rates[at].is_below(flow.start()) { return false }
+    if counts[at] > flow.demand.steps_rounded_up(step) { return false }
   }
 
   @links().all(link => not @capacities[link].is_below(@load(link, rates)))
@@ -270,7 +274,7 @@ fn Plan.reserved_steps(self, fair: [Number], step: Number) -> List<Int> {
   for flow in order {
     if counts[flow] > 0 or fair[flow].is_below(step) { continue }
     counts[flow] = 1
-    if not @allows(in_steps(counts, step)) { counts[flow] = 0 }
+    if not @allows(counts, step) { counts[flow] = 0 }
   }
 
   counts
@@ -279,7 +283,7 @@ fn Plan.reserved_steps(self, fair: [Number], step: Number) -> List<Int> {
 // Follows NOTES.md, one step at a time. The least steps have to be allowed.
 pub fn Plan.policer_steps(self, fair: [Number], step: Number) -> List<Int> {
   nearest = fair.map(rate => rate.nearest_steps(step))
-  if @allows(in_steps(nearest, step)) { return nearest }
+  if @allows(nearest, step) { return nearest }
 
   (flows, least) = (List.filled_by(fair.size, flow => flow), @reserved_steps(fair, step))
   down = flows.map(flow => max(least[flow], fair[flow].over(step).floor()))
@@ -301,7 +305,7 @@ pub fn Plan.policer_steps(self, fair: [Number], step: Number) -> List<Int> {
     for flow in order {
       while counts[flow] < targets[flow] {
         counts[flow] += 1
-        if not @allows(in_steps(counts, step)) {
+        if not @allows(counts, step) {
           counts[flow] -= 1
           break
         }

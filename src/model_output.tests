@@ -103,8 +103,8 @@ fn survey_row(plan: Plan, before: Answer, name: Str, down: [Int]) -> SurveyRow {
 pub fn policers(plan: Plan, step: Number) -> CommandResult {
   if plan.flows.is_empty() or not plan.overloaded_links().is_empty() { return rates(plan) }
 
-  lowest = model.in_steps(plan.least_steps(step), step)
-  if not plan.allows(lowest) { return too_coarse(plan, lowest) }
+  least = plan.least_steps(step)
+  if not plan.allows(least, step) { return too_coarse(plan, model.in_steps(least, step)) }
 
   fair = plan.solve().rates
   counts = plan.policer_steps(fair, step)
@@ -115,12 +115,7 @@ pub fn policers(plan: Plan, step: Number) -> CommandResult {
     nearest = fair[flow].nearest_steps(step)
     start = "fairshare: the steps for f{flow} are {count} and not {nearest}"
     if count > nearest { stderr.add("{start}, to keep its guarantee\n") }
-    if count < nearest {
-      is_capped = plan.flows[flow].demand.is_below(settings[flow].plus(step))
-      stderr.add(
-        "{start}, to {if is_capped { "stay within its demand" } else { "fit its links" }}\n"
-      )
-    }
+    if count < nearest { stderr.add("{start}, to fit its links\n") }
   }
 
   table = unicode.format_table(rows, [:left, :right, :right, :right])
@@ -129,12 +124,6 @@ pub fn policers(plan: Plan, step: Number) -> CommandResult {
 
 fn too_coarse(plan: Plan, lowest: [Number]) -> CommandResult {
   var stderr = ""
-  for at, flow in plan.flows {
-    if not flow.demand.is_below(lowest[at]) { continue }
-    stderr.add("fairshare: no whole number of steps gives f{at} at least {flow.start()} ")
-    stderr.add("and at most its demand of {flow.demand}\n")
-  }
-
   for link, capacity in plan.capacities {
     need = plan.load(link, lowest)
     if not capacity.is_below(need) { continue }

@@ -1,12 +1,14 @@
-// Policer settings. Flows send at their settings, so those have to keep the rules about capacities,
-// guarantees and demands, as fair rates do. The nearest steps are used if they keep them. Otherwise
-// the fitting module proposes others, and nothing leaves here until a proved check has accepted it.
+// Policer settings. Flows may send at their settings, so those have to keep the rules about
+// capacities and guarantees, as fair rates do. The nearest steps are used if they keep them.
+// Otherwise the fitting module proposes others, and nothing leaves here until a proved check has
+// accepted it.
 import big { Nat }
 import ./allocation { Allocation }
 import ./fitting
 import ./fraction { Fraction, Positive }
 import ./loads { Overload, load }
 import ./network { Network }
+import ./ratio
 import ./steps
 
 pub data Settings {
@@ -15,11 +17,8 @@ pub data Settings {
   loads: List<Fraction>,  // for each link
 }
 
-// No settings can keep the rules.
-pub data TooCoarse {
-  flows: List<Size>,      // those with no whole step from their guarantee to their demand
-  links: List<Overload>,  // those that can't carry the guarantees once they're rounded up
-}
+// These links can't carry the guarantees once they're rounded up.
+pub data TooCoarse { links: List<Overload> }
 
 // The rates are just what the steps are worth, and the loads are just what the rates give.
 pub spec fn add_up(network: Network, step: Fraction, settings: Settings) -> Bool {
@@ -77,7 +76,7 @@ pub fn settings(network: Network, fair: Allocation, step: Positive) -> Settings 
   }
 
   nearest = settings_for(network, step, fair.rates.map(rate => steps.nearest(rate, step)))
-  if keep_the_rules(network, nearest) { return nearest }
+  if keep_the_rules(network, step, nearest) { return nearest }
 
   prove every other: Settings {
     if are_nearest(other, fair, step) { not are_safe(network, step, other) }
@@ -86,16 +85,17 @@ pub fn settings(network: Network, fair: Allocation, step: Positive) -> Settings 
   }
 
   lowest = lowest_settings(network, step)
-  if not keep_the_rules(network, lowest) {
+  if not keep_the_rules(network, step, lowest) {
     prove every other: Settings { not are_safe(network, step, other) } by {
       lowest_are_safest(network, step, lowest, other)
     }
 
+    proof lowest_keep_to_demands(network, step, lowest)
     fail obstacles(network, lowest)
   }
 
   fitted = settings_for(network, step, fitting.counts(network, fair.rates, step, lowest.counts))
-  if not keep_the_rules(network, fitted) { panic("fitting keeps the rules") }
+  if not keep_the_rules(network, step, fitted) { panic("fitting keeps the rules") }
   fitted
 }
 
@@ -113,10 +113,8 @@ fn lowest_settings(network: Network, step: Positive) -> Settings {
   settings_for(network, step, network.flows.map(flow => steps.covering(flow.starting_rate(), step)))
 }
 
-fn keep_the_rules(network: Network, settings: Settings) -> Bool {
-  claim every step: Fraction {
-    if add_up(network, step, settings) { result == are_safe(network, step, settings) }
-  }
+fn keep_the_rules(network: Network, step: Fraction, settings: Settings) -> Bool {
+  claim if add_up(network, step, settings) { result == are_safe(network, step, settings) }
 
   for at, link in network.links {
     if link.capacity.is_below(settings.loads[at]) { return false }
@@ -124,18 +122,16 @@ fn keep_the_rules(network: Network, settings: Settings) -> Bool {
 
   for at, flow in network.flows {
     rate = settings.rates[at]
-    if rate.is_below(flow.starting_rate()) or flow.demand.is_below(rate) { return false }
+    if rate.is_below(flow.starting_rate()) or not rate.is_below(flow.demand.plus(step)) {
+      return false
+    }
   }
 
   true
 }
 
 fn obstacles(network: Network, lowest: Settings) -> TooCoarse {
-  var found = TooCoarse { flows: [], links: [] }
-  for at, flow in network.flows {
-    if flow.demand.is_below(lowest.rates[at]) { found.flows.push(at) }
-  }
-
+  var found = TooCoarse { links: [] }
   for at, link in network.links {
     guaranteed = lowest.loads[at]
     if link.capacity.is_below(guaranteed) { found.links.push(Overload { link: at, guaranteed }) }
@@ -166,6 +162,18 @@ proof fn nearest_are_alike(
     }
 
     less_fits_too(network, step, one, other)
+  }
+}
+
+proof fn lowest_keep_to_demands(network: Network, step: Positive, lowest: Settings) {
+  require are_lowest(network, step, lowest)
+  claim every at, flow in network.flows {
+    lowest.rates[at].value().below(flow.demand.value().plus(step.value()))
+  } by {
+    count = lowest.counts[at].value()
+    if count > 0 { steps.last_is_needed(count, step, flow.demand.value()) }
+    ratio.laws_of_zero(step.value())
+    ratio.adding_never_lowers(flow.demand.value(), step.value())
   }
 }
 

@@ -17,25 +17,31 @@ test "the nearest steps are used if they keep the rules" {
     == "[3, 7] [3, 7] [10]"
 }
 
-test "settings don't overload a link, cut a guarantee or pass a demand" {
+test "settings don't overload a link or cut a guarantee" {
   expect in_steps_of_one(two_flows("7", "demand 9", "demand 9")).summary() == "[4, 3] [4, 3] [7]"
   expect in_steps_of_one(two_flows("3.4", "minimum 0.3 demand 9", "weight 99 demand 9")).summary()
     == "[1, 2] [1, 2] [3]"
-  expect in_steps_of_one(two_flows("9", "demand 2.5", "demand 1")).summary() == "[2, 1] [2, 1] [3]"
 }
 
-test "a step is too coarse if a flow has none from its guarantee to its demand" {
-  first = each("minimum 1.2 demand 1.9", "minimum 5 demand 1.5")
-  expect in_steps_of_one(two_flows("9", first, "demand 1")) fails TooCoarse {
-    flows: [0],
-    links: [],
+test "a setting may be its demand rounded up" {
+  first =
+    each("demand 1.5", "minimum 1.2 demand 1.9", "minimum 5 demand 1.5", "minimum 5 demand 1.1")
+  expect in_steps_of_one(two_flows("9", first, "demand 1")).summary() == "[2, 1] [2, 1] [3]"
+}
+
+test "the check refuses a step more than a demand rounded up" {
+  (demand, most) = each(("0", 0), ("1/10", 1), ("2", 2), ("2.5", 3))
+  (network, step) = (parser.parse("link a 9\nflow x demand {demand}\npath 1 a"), Fraction.whole(1))
+  for count in 0..5 {
+    proposed = settings_for(network, step, [Nat.from_u64(u64(count))])
+    expect keep_the_rules(network, step, proposed) == (count <= most)
   }
 }
 
 test "a step is too coarse if the guarantees only fit before they're rounded up" {
   expect in_steps_of_one(
     two_flows("3", "minimum 1.5 demand 9", "minimum 1.5 demand 9")
-  ) fails TooCoarse { flows: [], links: [Overload { link: 0, .. }] }
+  ) fails TooCoarse { links: [Overload { link: 0, .. }] }
 }
 
 test "the idle part of a guarantee needs no steps" {

@@ -123,29 +123,16 @@ pub fn departures(
     (count, nearest) = (settings.counts[at], steps.nearest(fair.rates[at], step))
     if count == nearest { continue }
 
-    reason = if count.compare(nearest) > 0 {
-      "to keep its guarantee"
-    } else if count == steps.within(flow.demand, step) {
-      "to stay within its demand"
-    } else {
-      "to fit its links"
-    }
-
+    reason = if count.compare(nearest) > 0 { "to keep its guarantee" } else { "to fit its links" }
     lines.push("the steps for {flow.name} are {count} and not {nearest}, {reason}")
   }
 
   lines
 }
 
-// Returns a line for each flow and each link.
+// Returns a line for each link.
 pub fn too_coarse(network: Network, found: TooCoarse) -> List<Text> {
-  flows = found.flows.map(at => {
-    flow = network.flows[at]
-    "no whole number of steps gives {flow.name} at least {flow.starting_rate()} and at most its "
-      + "demand of {flow.demand}"
-  })
-
-  flows + overloads(network, found.links).map(line => "in whole steps, {line}")
+  overloads(network, found.links).map(line => "in whole steps, {line}")
 }
 
 // Lists the flows that gain, those that lose, and then those that are cut off. An upgrade has no

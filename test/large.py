@@ -244,25 +244,26 @@ def check_policers(capacities, flows, fair, step):
     departures = []
     for name, flow in flows.items():
         count, nearest = counts[name], math.floor(fair.rates[name] / step + Fraction(1, 2))
-        assert start(flow) <= count * step <= flow.demand, name
+        assert start(flow) <= count * step and count <= math.ceil(flow.demand / step), name
         if count > nearest:
             assert (count - 1) * step < start(flow), name
         if count < nearest:
-            assert (count + 1) * step > flow.demand or name in blocked, name
+            assert name in blocked, name
         if count != nearest:
             departures.append((name, str(count), str(nearest)))
     assert departures and named == departures
 
 
 def check_too_coarse(capacities, flows, step):
-    """Some flows have no whole step from their guarantees to their demands."""
+    """Some links can't carry their guarantees once those are rounded up."""
     report, log = run_policers(capacities, flows, step, exit_code=1)
     assert not report
+    lowest = {name: math.ceil(start(flow) / step) * step for name, flow in flows.items()}
     assert log.splitlines() == [
-        f"fairshare: no whole number of steps gives {name} at least {start(flow)} "
-        f"and at most its demand of {flow.demand}"
-        for name, flow in flows.items()
-        if math.ceil(start(flow) / step) * step > flow.demand
+        f"fairshare: in whole steps, guarantees overload {link}: "
+        f"they need {need}, and it has {capacities[link]}"
+        for link, parts in parts_by_link(capacities, flows).items()
+        if (need := sum(part * lowest[name] for name, part in parts.items())) > capacities[link]
     ]
 
 
@@ -309,9 +310,9 @@ def main():
 
     check_night(capacities, flows, busiest)
     check_failure(capacities, flows, before)
-    for step in [Fraction(1), Fraction(1, 7), Fraction(1, 10**30)]:
+    for step in [Fraction(3), Fraction(1), Fraction(3, 7), Fraction(1, 7), Fraction(1, 10**30)]:
         check_policers(capacities, flows, before, step)
-    check_too_coarse(capacities, flows, Fraction(3, 7))
+    check_too_coarse(capacities, flows, Fraction(15, 2))
 
     # A survey solves the network once for each link, so it gets a smaller one.
     check_survey(*random_network(LINKS // 4, FLOWS // 4))
