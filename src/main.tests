@@ -888,6 +888,37 @@ test "a demand that is rounded up past its link's capacity is refused for that a
   })
 }
 
+test "a setting below its flow's minimum is named, and the exit code is 4" with scenarios {
+  input = on_one_link(1000, [
+    "bank minimum 512 demand 64",
+    "night minimum 2.5 demand 0",
+    "web demand 2000",
+  ])
+
+  stdout = """
+    flow   steps  setting  fair rate
+    bank       1   64.000     64.000
+    night      0    0.000      0.000
+    web       14  896.000    936.000
+
+    link     load  capacity  full  exact load
+    a     960.000  1000.000  no    960
+
+    """
+
+  stderr = """
+    fairshare: the steps for web are 14 and not 15, to fit its links
+    fairshare: the setting for bank is 64, below its guarantee of 512
+    fairshare: the setting for night is 0, below its guarantee of 5/2
+
+    """
+
+  with_tool(() => {
+    expect run_command("policers - 64", input: input)
+      == CommandResult { exit_code: 4, stdout, stderr }
+  })
+}
+
 test "a step that is too coarse for the rules names just the links in the way" with scenarios {
   input = """
     link a 3
