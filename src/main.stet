@@ -120,6 +120,13 @@ fn survey_report(network: Network) -> Report {
 }
 
 fn policer_report(file: cli.FileOrDash, given_step: Fraction) -> Report {
+  claim if succeeds {
+    every report.policers(network, _, settings) returned _ {
+      result.exit_code
+        == if policing.cuts_any_guarantee(network, settings) { guarantee_lost } else { 0 }
+    }
+  }
+
   step = Positive.of(copy given_step) else fail failure(bad_input, "the step must be above 0")
   network = read_network(file)
   fair = fair_rates(network)
@@ -155,6 +162,11 @@ fn log(messages: [Text]) {
 }
 
 fn main() -> u8 {
+  // Whichever command prints settings, no script is told that all is well if one cuts a guarantee.
+  claim every report.policers(network, _, settings) returned _ {
+    result != 0 or not policing.cuts_any_guarantee(network, settings)
+  }
+
   options = cli.read<Options>("fairshare") catch e { return cli.report(e) }
   run(options.command) catch e {
     log(e.messages)

@@ -52,6 +52,16 @@ pub spec fn are_nearest(settings: Settings, fair: Allocation, step: Fraction) ->
   }
 }
 
+// A safe setting may still deny a flow the part of its guarantee that it leaves idle.
+pub spec fn cuts_guarantee(network: Network, settings: Settings, flow: Int) -> Bool {
+  0 <= flow < network.flows.size
+    and loads.value_at(settings.rates, flow).below(network.flows[flow].minimum.value())
+}
+
+pub spec fn cuts_any_guarantee(network: Network, settings: Settings) -> Bool {
+  any flow in 0..network.flows.size { cuts_guarantee(network, settings, flow) }
+}
+
 // Each flow has just the steps that its guarantee needs.
 spec fn are_lowest(network: Network, step: Fraction, settings: Settings) -> Bool {
   add_up(network, step, settings) and every at, flow in network.flows {
