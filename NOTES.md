@@ -17,7 +17,8 @@ None.
    any less holds a flow back or can't carry them.
 8. A link that's down carries nothing, and flows with a path left get the fair rates of the rerouted
    network.
-9. No guarantee is lost silently.
+9. No guarantee is lost silently. `policers` never prints a setting below a flow's minimum and exits
+   with 0.
 10. Each survey row agrees with `fail` for that name.
 11. Every policer setting that's printed is a whole number of steps. Settings are safe: they overload
     no link, and each is at least its flow's minimum or demand, whichever is less, and at most its
@@ -82,4 +83,3 @@ None.
 - Flows then take what room is left, first to get back what they gave up, and then to reach their
   nearest steps. Each time, the flow furthest below its fair rate goes first and takes all that
   fits, with ties in the file's order.
-- A policer setting doesn't cover the part of a guarantee that its flow leaves idle.

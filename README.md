@@ -170,6 +170,15 @@ is still at 0, and whose fair rate is at least one step, gets one step if that f
 highest exact fair rate goes first, with ties in the file's order. A flow keeps that step as it
 would a guarantee.
 
+A setting goes no higher than its flow's demand rounded up, so it may be below the minimum of a flow
+that leaves part of its guarantee idle. The router will then deny that customer what it bought. The
+report is still printed, but the exit code is 4, and each such flow is named on standard error, in
+the file's order, after the lines about steps:
+
+    fairshare: the setting for bank is 64, below its guarantee of 512
+
+Raising a flow's demand to its minimum protects the whole guarantee.
+
 If the guarantees overload a link once they're rounded up, the step is too coarse and is refused.
 
 ## Exit codes
@@ -180,7 +189,7 @@ If the guarantees overload a link once they're rounded up, the step is too coars
 | 1 | The guarantees, counted in full, overload a link: for `upgrade` at the new capacity, for `fail` before or after the failure, and for `survey` before any. Each such link is named on standard error, followed by any guarantees that the failure loses, and no report is printed. `policers` also exits with 1 if its step is too coarse, and names each link in the way. |
 | 2 | The command line or the file is wrong, or the file declares no flow or can't be read. |
 | 3 | The output couldn't be written. |
-| 4 | The report was printed, and the failure loses a guarantee, or some failure in the survey overloads a link or loses one. |
+| 4 | The report was printed, and the failure loses a guarantee, or some failure in the survey overloads a link or loses one, or a policer setting is below its flow's minimum. |
 | 141 | The output's reader stopped early, as `head` does. |
 
 ## What's proved, checked and tested
@@ -235,6 +244,8 @@ They're about runs that finish, and don't rule out a crash. The rules below use 
   settings are exactly what the flows' paths then send.
 - If the nearest steps are safe, they are the settings. A step is refused as too coarse only if the
   rounded-up guarantees overload a link, so that no settings are safe.
+- A report from `policers` has the code 4 exactly when some setting is below its flow's minimum, and
+  the command then never exits with 0.
 
 The takeover and the handovers are worked out from one set of rates that passed the check below,
 and from a sort whose order is checked on every call. The rates before and after a failure pass that

@@ -919,6 +919,14 @@ test "a setting below its flow's minimum is named, and the exit code is 4" with 
   })
 }
 
+test "a demand that is raised to its minimum protects the whole guarantee" with scenarios {
+  input = on_one_link(1000, ["bank minimum 500 demand 500", "web weight 99 demand 2000"])
+  with_tool(() => {
+    outcome = run_command("policers - 64", input: input)
+    expect outcome.exit_code == 0 and outcome.stdout.contains("bank      8  512.000")
+  })
+}
+
 test "a step that is too coarse for the rules names just the links in the way" with scenarios {
   input = """
     link a 3
@@ -1185,7 +1193,15 @@ test "policers refuses a damaged file just as rates does" (position: u16, new_by
   with_tool(() => {
     usual = run_command("rates -", input: input)
     outcome = run_command("policers - 1/100", input: input)
-    if usual.exit_code == 0 { expect outcome.exit_code == 0 } else { expect outcome == usual }
+    if usual.exit_code != 0 {
+      expect outcome == usual
+      return
+    }
+
+    // The file has an idle guarantee, unless the damage took it away.
+    is_idle =
+      parser.parse(parser.decode(input)).flows.any(flow => flow.demand.is_below(flow.minimum))
+    expect outcome.exit_code == if is_idle { 4 } else { 0 }
   })
 }
 

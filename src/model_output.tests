@@ -118,8 +118,16 @@ pub fn policers(plan: Plan, step: Number) -> CommandResult {
     if count < nearest { stderr.add("{start}, to fit its links\n") }
   }
 
+  var exit_code: u8 = 0
+  for at, flow in plan.flows {
+    if not settings[at].is_below(flow.minimum) { continue }
+    stderr.add("fairshare: the setting for f{at} is {settings[at]}, ")
+    stderr.add("below its guarantee of {flow.minimum}\n")
+    exit_code = 4
+  }
+
   table = unicode.format_table(rows, [:left, :right, :right, :right])
-  CommandResult { stdout: "{table}\n{link_table(plan, settings, down: [])}", stderr }
+  CommandResult { exit_code, stdout: "{table}\n{link_table(plan, settings, down: [])}", stderr }
 }
 
 fn too_coarse(plan: Plan, lowest: [Number]) -> CommandResult {

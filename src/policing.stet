@@ -3,7 +3,7 @@
 // Otherwise the fitting module proposes others, and nothing leaves here until a proved check has
 // accepted it.
 import big { Nat }
-import ./allocation { Allocation }
+import ./allocation { Allocation, is_in_order }
 import ./fitting
 import ./fraction { Fraction, Positive }
 import ./loads { Overload, load }
@@ -107,6 +107,22 @@ pub fn settings(network: Network, fair: Allocation, step: Positive) -> Settings 
   fitted = settings_for(network, step, fitting.counts(network, fair.rates, step, lowest.counts))
   if not keep_the_rules(network, step, fitted) { panic("fitting keeps the rules") }
   fitted
+}
+
+// The flows whose settings are below their minimums, in the file's order.
+pub fn cut_guarantees(network: Network, settings: Settings) -> List<Size> {
+  require settings.rates.size == network.flows.size
+  claim is_in_order(result, network.flows.size)
+  claim every at in 0..network.flows.size {
+    result.has(at) == cuts_guarantee(network, settings, at)
+  }
+
+  var cut = List<Size>()
+  for at, flow in network.flows {
+    if settings.rates[at].is_below(flow.minimum) { cut.push(at) }
+  }
+
+  cut
 }
 
 fn settings_for(network: Network, step: Fraction, take counts: List<Nat>) -> Settings {

@@ -130,6 +130,14 @@ pub fn departures(
   lines
 }
 
+// Returns a line for each flow whose setting is below its minimum.
+pub fn cut_guarantees(network: Network, settings: Settings) -> List<Text> {
+  policing.cut_guarantees(network, settings).map(at => {
+    flow = network.flows[at]
+    "the setting for {flow.name} is {settings.rates[at]}, below its guarantee of {flow.minimum}"
+  })
+}
+
 // Returns a line for each link.
 pub fn too_coarse(network: Network, found: TooCoarse) -> List<Text> {
   overloads(network, found.links).map(line => "in whole steps, {line}")

@@ -147,12 +147,17 @@ def check_handovers(table, points, ample, cutoff):
     ]
 
 
-def check_night(capacities, day_flows, link):
-    """Every third flow asks for half its minimum, and a standby leaves the link oversold."""
-    flows = {
+def at_night(flows):
+    """Every third flow asks for half its minimum."""
+    return {
         name: flow if at % 3 else flow._replace(demand=flow.minimum / 2)
-        for at, (name, flow) in enumerate(day_flows.items())
+        for at, (name, flow) in enumerate(flows.items())
     }
+
+
+def check_night(capacities, day_flows, link):
+    """A standby leaves the link oversold."""
+    flows = at_night(day_flows)
     flows["standby"] = Flow(1, capacities[link], 0, [(1, [link])])
     after = checked_rates({**capacities, link: AMPLE}, flows)
     parts = parts_by_link(capacities, flows)[link]
@@ -221,7 +226,12 @@ def run_policers(capacities, flows, step, exit_code):
 
 def check_policers(capacities, flows, fair, step):
     """Checks the printed steps against the rules, and every other cell against those steps."""
-    report, log = run_policers(capacities, flows, step, exit_code=0)
+    cut = {
+        name: setting
+        for name, flow in flows.items()
+        if (setting := math.ceil(flow.demand / step) * step) < flow.minimum
+    }
+    report, log = run_policers(capacities, flows, step, exit_code=4 if cut else 0)
     named = re.findall(r"the steps for (\S+) are (\d+) and not (\d+)", log)
     flow_table, link_table = report.split("\n\n")
     counts = {row[0]: int(row[1]) for row in rows(flow_table)}
@@ -252,6 +262,10 @@ def check_policers(capacities, flows, fair, step):
         if count != nearest:
             departures.append((name, str(count), str(nearest)))
     assert departures and named == departures
+    assert log.splitlines()[len(departures) :] == [
+        f"fairshare: the setting for {name} is {setting}, below its guarantee of {flows[name].minimum}"
+        for name, setting in cut.items()
+    ]
 
 
 def check_too_coarse(capacities, flows, step):
@@ -312,6 +326,8 @@ def main():
     check_failure(capacities, flows, before)
     for step in [Fraction(3), Fraction(1), Fraction(3, 7), Fraction(1, 7), Fraction(1, 10**30)]:
         check_policers(capacities, flows, before, step)
+    night = at_night(flows)
+    check_policers(capacities, night, checked_rates(capacities, night), Fraction(1, 7))
     check_too_coarse(capacities, flows, Fraction(15, 2))
 
     # A survey solves the network once for each link, so it gets a smaller one.
