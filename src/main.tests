@@ -117,6 +117,42 @@ test "an upgrade shows who gains, who loses and which link takes over" with scen
   })
 }
 
+test "an upgrade with fractional weights lists just the handovers above today's capacity"
+    with scenarios {
+  input = """
+    link hub 20
+    flow near weight 1/1000 demand 4
+      path 1 hub
+    flow mid weight 1/2000 demand 12
+      path 1 hub
+    flow far weight 1/4000 demand 18
+      path 1 hub
+    """
+
+  expected = """
+    Capacity of hub: 20 -> 30
+
+    Flows: 2 gaining, 0 losing, 1 unchanged
+
+    flow  effect      by   before   after  bottleneck           exact rate
+    mid   gains   ~1.333  ~10.667  12.000  hub -> (demand met)  32/3 -> 12
+    far   gains   ~8.667   ~5.333  14.000  hub                  16/3 -> 14
+
+    The capacity at which hub stops holding each flow back:
+
+    flow  capacity  next bottleneck  exact capacity
+    mid     22.000  (demand met)     22
+    far     34.000  (demand met)     34
+
+    Beyond a capacity of 34, the last flows that hub held back are satisfied.
+    More than that on hub changes no rate.
+    """
+
+  with_tool(() => {
+    expect run_command("upgrade - hub 30", input: input) == printed(expected)
+  })
+}
+
 test "an upgrade that changes nothing says why" with scenarios {
   input = "link a 2\nlink b 2\nlink c 2\nlink idle 1\nflow f demand 9\npath 1 a b c"
   tied = """
