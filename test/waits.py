@@ -2,9 +2,11 @@
 """Checks that the built program, $PROGRAM, spends no time on what it does not print. A yardstick is
 the processor time of another run of the same program, so the machine's speed doesn't matter."""
 import os
+import random
 import resource
 import subprocess
 
+FLOWS = 8000
 MOST_FOR_UPGRADE = 8  # times as long as `rates`
 
 
@@ -35,7 +37,47 @@ def check_roomy_hub():
     expect_quick("a roomy hub's upgrade", seconds, timed(lines, "rates")[1], MOST_FOR_UPGRADE)
 
 
+def with_measured_weights(rng):
+    """Each weight is one over a round-trip time."""
+    return [
+        f"flow f{n} weight 1/{rng.randint(1000, 200_000)} demand {rng.randint(1, 100)}\npath 1 hub"
+        for n in range(FLOWS)
+    ]
+
+
+def with_measured_splits(rng):
+    """Each split is a ratio of two counts."""
+    lines = [f"link other {10**6}"]
+    for n in range(FLOWS):
+        near, far = rng.randint(1, 100_000), rng.randint(1, 100_000)
+        lines.append(f"flow f{n} weight {rng.randint(1, 10)} demand {rng.randint(1, 10_000)}/100")
+        lines += [f"path {near}/{near + far} hub", f"path {far}/{near + far} other"]
+    return lines
+
+
+def check_short_upgrades(flows):
+    """However long the handovers that aren't listed would be, they cost nothing. These flows put
+    less than 1,000,000 on the hub."""
+    late = [f"flow late{n} weight 1/{10**6 + n} demand {n * 10**7}\npath 1 hub" for n in (1, 2, 3)]
+    idle = [f"flow idle minimum {10**7} demand 0\npath 1 hub"]
+    for name, more, today, proposed, listed in [
+        ("a needless upgrade", [], 10**7, 10**8, 0),
+        ("an upgrade for three flows", late, 10**7, 10**8, 3),
+        ("a downgrade", late, 10**8, 10**7, 3),
+        ("an upgrade beyond the guarantees", idle, 10**7, 10**8, 0),
+        ("a cure for an overload", idle, 10**6, 10**8, FLOWS + 1),
+    ]:
+        report, seconds = timed([f"link hub {today}", *flows, *more], "upgrade", "hub", proposed)
+        table = report.partition("stops holding each flow back:\n\n")[2].partition("\n\n")[0]
+        assert len(table.splitlines()[1:]) == listed, name
+        _, yardstick = timed([f"link hub {proposed}", *flows, *more], "rates")
+        expect_quick(name, seconds, yardstick, MOST_FOR_UPGRADE)
+
+
 def main():
+    rng = random.Random(1)
+    check_short_upgrades(with_measured_weights(rng))
+    check_short_upgrades(with_measured_splits(rng))
     check_roomy_hub()
 
 
