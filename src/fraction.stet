@@ -68,6 +68,12 @@ pub fn Fraction.is_below(self, other: Fraction) -> Bool {
   @compare(other) < 0
 }
 
+pub fn Fraction.lesser(self, other: Fraction) -> Fraction {
+  claim result.value() == if other.value().below(@value()) { other.value() } else { @value() }
+
+  if other.is_below(self) { other } else { self }
+}
+
 pub fn Fraction.plus(self, other: Fraction) -> Fraction {
   claim result.value() == @value().plus(other.value())
 

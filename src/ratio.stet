@@ -139,6 +139,13 @@ pub proof fn adding_keeps_order(a: Ratio, b: Ratio, added: Ratio) {
   )
 }
 
+pub proof fn sums_cancel(a: Ratio, b: Ratio, added: Ratio) {
+  claim if a.plus(added) == b.plus(added) { a == b }
+
+  adding_keeps_order(a, b, added)
+  adding_keeps_order(b, a, added)
+}
+
 pub proof fn sums_keep_order(a: Ratio, b: Ratio, c: Ratio, d: Ratio) {
   claim if a.at_most(b) and c.at_most(d) { a.plus(c).at_most(b.plus(d)) }
   claim if a.below(b) and c.at_most(d) { a.plus(c).below(b.plus(d)) }

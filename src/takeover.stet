@@ -29,14 +29,17 @@ pub spec fn fits_guarantees(network: Network, link: Int, capacity: Ratio) -> Boo
     and loads.guaranteed_load(network, network.links[link]).at_most(capacity)
 }
 
-// What a Handover promises, about the fair rates at every capacity that the link could have.
 pub spec fn is_handover(network: Network, link: Int, handover: Handover) -> Bool {
-  (flow, point) = (handover.flow, handover.capacity.value())
+  hands_over(network, link, handover.flow, handover.capacity.value(), handover.next_bottlenecks)
+}
+
+// What a Handover promises, about the fair rates at every capacity that the link could have.
+spec fn hands_over(network: Network, link: Int, flow: Size, point: Ratio, next: [Size]) -> Bool {
   bottleneck_changes = every trial: Trial {
     if trial.is_of(network, link) {
       (if trial.capacity(link).below(point) { trial.is_held_by(flow, link) })
         and if point.below(trial.capacity(link)) {
-          trial.fair.bottlenecks.get(flow) == handover.next_bottlenecks
+          trial.fair.bottlenecks.get(flow) is some(named) and named == next
         }
     }
   }
@@ -93,11 +96,27 @@ spec fn is_next_at(all: [Handover], capacity: Ratio, link: Size) -> Bool {
   }
 }
 
-// There's one for each flow that crosses the link, and they're in order.
-pub spec fn are_in_turn(link: Link, all: [Handover]) -> Bool {
-  (every crossing in link.crossings { all.any(handover => handover.flow == crossing.flow) })
-    and (every handover in all { crosses(handover.flow, link.crossings) })
-    and is_rising(all)
+// These are right and in order. Each flow that crosses the link has one, unless it comes too early.
+pub spec fn are_from(cutoff: Ratio, network: Network, link: Int, all: [Handover]) -> Bool {
+  if not (0 <= link < network.links.size) { return false }
+  crossings = network.links[link].crossings
+  is_rising(all)
+    and (every handover in all {
+      crosses(handover.flow, crossings) and is_handover(network, link, handover)
+    })
+    and every crossing in crossings {
+      all.any(handover => handover.flow == crossing.flow)
+        or is_early(network, link, crossing.flow, cutoff, last_capacity(all))
+    }
+}
+
+// The flow's handover is below both the cutoff and the last one.
+spec fn is_early(network: Network, link: Int, flow: Size, cutoff: Ratio, last: Ratio) -> Bool {
+  any point: Ratio {
+    any next: List<Size> {
+      hands_over(network, link, flow, point, next) and point.below(cutoff) and point.below(last)
+    }
+  }
 }
 
 // No flow is repeated. They go by rising capacity, with ties in the file's order.
@@ -115,24 +134,25 @@ pub spec fn last_capacity(all: [Handover]) -> Ratio {
   if all.last() is some(last) { last.capacity.value() } else { ratio.zero() }
 }
 
-// Fails if the guarantees overload another link.
-pub fn handovers(network: Network, link: Size) -> List<Handover> {
+// Returns the handovers from `cutoff` up, or else the last ones. The others aren't worked out,
+// since their exact capacities can be very long. Fails if the guarantees overload another link.
+pub fn handovers(network: Network, link: Size, cutoff: Fraction) -> List<Handover> {
   require link < network.links.size
   claim fails
     == any at, other in network.links { at != link and loads.is_overloaded(network, other) }
-  claim if succeeds { are_in_turn(network.links[link], result) }
   claim if succeeds {
-    every handover in result { is_handover(network, link, handover) }
+    result.is_empty() == network.links[link].crossings.is_empty()
   }
 
+  claim if succeeds { are_from(cutoff.value(), network, link, result) }
   claim if succeeds { is_takeover_point(network, link, last_capacity(result)) }
 
   ample = network.with_capacity(link, never_full(network, network.links[link]))
   fair = allocation.allocate(ample)
-  var found = read_handovers(ample, fair, link)
-  spec readings = found
   needed = loads.needed(network, network.links[link])
-  raise_to(needed, edit found)
+  floor = cutoff.lesser(fair.loads[link])
+  order = by_rising_level(ample.links[link], fair.levels)
+  late = read_handovers(ample, fair, link, order, floor, needed)
 
   spec unlimited = Trial { network: ample, fair }
   proof loads.load_rises_with_rates(
@@ -143,70 +163,76 @@ pub fn handovers(network: Network, link: Size) -> List<Handover> {
 
   // No flow is above its demand, so the link isn't full.
   prove is_unlimited(network, link, unlimited)
-  prove every handover in found { is_handover(network, link, handover) } by {
-    if readings.first_where(reading => is_raised(handover, reading, needed.value()))
-        is some(reading) {
-      reading_is_right(network, link, unlimited, reading, handover)
-    }
+  proof late_are_right(network, link, unlimited, order, cutoff.value(), floor.value(), late)
+
+  // The other flows are handed over below `floor`, or else all at `needed`.
+  if needed.is_below(floor) {
+    proof last_handover_is_takeover(cutoff.value(), network, link, late)
+    return late
   }
 
-  proof last_handover_is_takeover(network, link, found)
-  found
+  rest = order[..order.size - late.size]
+  tied = tied_at(needed, fair, rest)
+  proof ties_come_first(network, link, fair, rest, cutoff.value(), tied, late)
+  proof last_handover_is_takeover(cutoff.value(), network, link, tied + late)
+  tied + late
 }
 
-// The handovers at or below `needed` all tie there, so they go in the file's order.
-fn raise_to(needed: Fraction, edit all: List<Handover>) {
-  proved require is_rising(all)
-  claim is_rising(all)
-  claim every handover in all {
-    (old all).any(reading => is_raised(handover, reading, needed.value()))
+// Ties go in the file's order.
+fn tied_at(capacity: Fraction, fair: Allocation, flows: [Size]) -> List<Handover> {
+  proved require every j, flow in flows {
+    flow < fair.bottlenecks.size and every i in 0..j { flows[i] != flow }
   }
 
-  claim every reading in old all { all.any(handover => handover.flow == reading.flow) }
+  claim are_tied(result, capacity.value(), fair, flows)
 
-  early = all.find_where(handover => needed.is_below(handover.capacity)) else all.size
-  all[..early].sort_by_int(handover => handover.flow)
-  for at in 0..early { all[at].capacity = needed }
+  flows.sorted().map(flow => Handover { flow, capacity, next_bottlenecks: fair.bottlenecks[flow] })
 }
 
-// Replays the filling of one link, and notes its load as each of its flows stops.
-fn read_handovers(network: Network, fair: Allocation, link: Size) -> List<Handover> {
+// Replays the filling of one link backward from its end, and notes its load as each of its flows
+// stops, for as long as that is at least `floor` and above `needed`.
+fn read_handovers(
+  network: Network,
+  fair: Allocation,
+  link: Size,
+  order: [Size],
+  floor: Fraction,
+  needed: Fraction,
+) -> List<Handover> {
   require link < network.links.size
   proved require allocation.is_fair(network, fair)
+  proved require is_stopping_order(network.links[link], fair.levels, order)
   spec trial = Trial { network, fair }
-  claim are_in_turn(network.links[link], result)
-  claim every handover in result { is_read_from(trial, network.links[link], handover) }
+  claim are_read(result, trial, network.links[link], order, floor.value(), needed.value())
 
   upgraded = network.links[link]
   speeds = speeds_on(network, upgraded)
-  order = by_rising_level(upgraded, fair.levels)
-
-  var found = List<Handover>(), level = Fraction.zero()
-  starts = network.starting_rates()
-  var load = loads.carried(upgraded, starts)
-  weights: List<Fraction> = network.flows.map(flow => flow.weight)
-  var rising = loads.carried(upgraded, weights)
-  proof filling_starts(trial, upgraded, starts, weights, order[..0])
-  for at, flow in order {
-    invariant level.value() == if at == 0 { ratio.zero() } else { trial.level(order[at - 1]) }
-    invariant load.value() == trial.load_by(upgraded, level.value())
+  var found = List<Handover>(), load = fair.loads[link], rising = Fraction.zero()
+  proof filling_ends(trial, link, order)
+  for at, flow in reverse order {
+    invariant load.value() == load_after(trial, upgraded, order, at)
     invariant rising.value() == speed_without(network, upgraded, order[..at])
-    invariant found.size == at and every i, handover in found {
-      handover.flow == order[i] and is_read_from(trial, upgraded, handover)
+    invariant found.size == order.size - at and every i, handover in found {
+      is_read(handover, trial, upgraded, order[order.size - 1 - i], needed.value())
     }
 
-    rise = fair.levels[flow].minus(level) else panic("the flows are sorted by level")
-    proof filling_advances(trial, upgraded, order, at, level.value(), rise.value())
-    level = fair.levels[flow]
-    load = load.plus(rising.times(rise))
-
-    still_rising = rising.minus(speeds[flow]) else panic("a rising flow's speed is counted")
-    proof flow_stops(network, upgraded, order, at, still_rising.value())
-    rising = still_rising
+    if load.is_below(floor) or not needed.is_below(load) { break }
     found.push(Handover { flow, capacity: load, next_bottlenecks: fair.bottlenecks[flow] })
+
+    earlier = if at == 0 { Fraction.zero() } else { fair.levels[order[at - 1]] }
+    rise = fair.levels[flow].minus(earlier) else panic("the flows are sorted by level")
+    rising = rising.plus(speeds[flow])
+    proof flow_stops(network, upgraded, order, at)
+    load = load.minus(rising.times(rise)) else panic("the load includes what the flows added")
+    proof filling_advances(trial, upgraded, order, at, earlier.value(), rise.value())
+    proof ratio.sums_cancel(
+      load.value(),
+      load_after(trial, upgraded, order, at),
+      rising.value().times(rise.value()),
+    )
   }
 
-  proof readings_are_in_turn(trial, upgraded, order, found)
+  found.reverse()
   found
 }
 

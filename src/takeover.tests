@@ -5,6 +5,10 @@ fn describe(handover: Handover) -> Text {
   "{handover.flow} at {handover.capacity} to {handover.next_bottlenecks}"
 }
 
+fn all_handovers(network: Network, link: Size) -> List<Handover> {
+  handovers(network, link, cutoff: Fraction.zero())
+}
+
 const three_flows = """
   link shared 1
   link left 5
@@ -20,18 +24,18 @@ const three_flows = """
   """
 
 test "each flow is handed over in turn, and the last one gives the takeover" {
-  found = handovers(parse(three_flows), 0)
+  found = all_handovers(parse(three_flows), 0)
   expect found.map(describe) == ["2 at 2 to []", "1 at 9 to [2]", "0 at 10 to [1]"]
   expect last_of(found) == Takeover { capacity: Fraction.whole(10), links: [1] }
 }
 
 test "links that take over at the same capacity are all named" {
-  found = handovers(parse(three_flows.replace("left 5", "left 4")), 0)
+  found = all_handovers(parse(three_flows.replace("left 5", "left 4")), 0)
   expect last_of(found) == Takeover { capacity: Fraction.whole(9), links: [1, 2] }
 }
 
 test "no link takes over if the last flow is satisfied first" {
-  found = handovers(parse(three_flows.replace("left 5", "left 100")), 0)
+  found = all_handovers(parse(three_flows.replace("left 5", "left 100")), 0)
   expect last_of(found) == Takeover { capacity: Fraction.whole(104), links: [] }
 }
 
@@ -44,11 +48,21 @@ test "handovers that are raised to what the guarantees need tie, in the file's o
   )
 
   network = parse("{three_flows}\nflow standby minimum {minimum} demand 0\npath 1 shared")
-  expect handovers(network, 0).map(describe) == expected.map(line => "{line}")
+  expect all_handovers(network, 0).map(describe) == expected.map(line => "{line}")
+}
+
+test "only the handovers from the cutoff up are worked out, or else the last ones" {
+  (cutoff, expected) =
+    each((2, "[2, 1, 0]"), (3, "[1, 0]"), (9, "[1, 0]"), (10, "[0]"), (99, "[0]"))
+  found = handovers(parse(three_flows), 0, Fraction.whole(u64(cutoff)))
+  expect "{found.map(handover => handover.flow)}" == expected
+
+  tied = handovers(parse(three_flows.replace("left 5", "left 4")), 0, Fraction.whole(99))
+  expect tied.map(describe) == ["0 at 9 to [1]", "1 at 9 to [2]"]
 }
 
 test "a link that nothing crosses has no takeover" {
-  expect last_of(handovers(parse(three_flows), 3)) is none
+  expect last_of(all_handovers(parse(three_flows), 3)) is none
 }
 
 // Has the model solve the network at each handover's capacity, and a hair to either side of it.
@@ -56,11 +70,11 @@ fn expect_as_in_model(plan: Plan, link: Int) {
   ample = plan.with_capacity(link, number(1_000_000))
   network = parse(plan.file())
   if not ample.overloaded_links().is_empty() {
-    expect handovers(network, Size(link)) fails allocation.Overloaded { .. }
+    expect all_handovers(network, Size(link)) fails allocation.Overloaded { .. }
     return
   }
 
-  found = handovers(network, Size(link))
+  found = all_handovers(network, Size(link))
   unlimited = ample.solve()
   hair = number(1, 1_000_000_000_000_000)
   expect found.map(handover => Int(handover.flow)).sorted() == plan.flows_on(link)

@@ -22,11 +22,12 @@ pub data Study {
 
 pub type Effect = gains(Fraction) | loses(Fraction) | unchanged
 
-// `all` has the right handover for each flow on the link, and the study's are taken from those.
+// `all` has the right handovers from the lower capacity up, and the study's are taken from those.
 pub spec fn draws_on(study: Study, network: Network, all: [Handover]) -> Bool {
   link = network.links.get(study.link) else return false
-  all_are_right = takeover.are_in_turn(link, all)
-    and every handover in all { takeover.is_handover(network, study.link, handover) }
+  (current, proposed) = (link.capacity.value(), study.capacity.value())
+  lower = if proposed.below(current) { proposed } else { current }
+  all_are_right = takeover.are_from(lower, network, study.link, all)
   listed = all.filter(handover => is_above_either(handover, link.capacity, study.capacity))
   all_are_right
     and identical(study.handovers, listed)
@@ -77,8 +78,8 @@ pub fn study(network: Network, link: Size, capacity: Fraction) -> Study {
 
   after = allocate(network.with_capacity(link, capacity))
   before = Today.fair(allocate(network)) catch e { Today.overloaded(e.links) }
-  handovers = takeover.handovers(network, link)
   current = network.links[link].capacity
+  handovers = takeover.handovers(network, link, cutoff: current.lesser(capacity))
   found = Study {
     link,
     capacity,

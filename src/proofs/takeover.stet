@@ -7,35 +7,23 @@ spec fn is_unlimited(network: Network, link: Int, trial: Trial) -> Bool {
     and loads.load(network.links[link].crossings, trial.fair.rates).below(trial.capacity(link))
 }
 
-// The handover is at the load that the unlimited link has as the flow stops.
-spec fn is_read_from(unlimited: Trial, link: Link, handover: Handover) -> Bool {
-  crosses(handover.flow, link.crossings)
-    and handover.capacity.value() == unlimited.load_by(link, unlimited.level(handover.flow))
-    and unlimited.fair.bottlenecks.get(handover.flow) == handover.next_bottlenecks
+// The load that the unlimited link has as the flow stops.
+spec fn reading(unlimited: Trial, link: Link, flow: Size) -> Ratio {
+  unlimited.load_by(link, unlimited.level(flow))
 }
 
-// The handover is the reading, but no lower than `needed`.
-spec fn is_raised(handover: Handover, reading: Handover, needed: Ratio) -> Bool {
-  handover.flow == reading.flow
-    and identical(handover.next_bottlenecks, reading.next_bottlenecks)
-    and handover.capacity.value()
-      == if reading.capacity.value().below(needed) { needed } else { reading.capacity.value() }
+// A flow is handed over at its reading, but no lower than the guarantees need.
+spec fn point_for(network: Network, link: Link, unlimited: Trial, flow: Size) -> Ratio {
+  (load, needed) = (reading(unlimited, link, flow), loads.guaranteed_load(network, link))
+  if load.below(needed) { needed } else { load }
 }
 
-proof fn reading_is_right(
-  network: Network,
-  link: Int,
-  unlimited: Trial,
-  reading: Handover,
-  handover: Handover,
-) {
-  require is_unlimited(network, link, unlimited)
-  require is_read_from(unlimited, network.links[link], reading)
-  require is_raised(handover, reading, loads.guaranteed_load(network, network.links[link]))
-  claim is_handover(network, link, handover)
+proof fn point_is_right(network: Network, link: Int, unlimited: Trial, flow: Size) {
+  require is_unlimited(network, link, unlimited), crosses(flow, network.links[link].crossings)
 
-  flow = handover.flow
-  point = handover.capacity.value()
+  point = point_for(network, network.links[link], unlimited, flow)
+  claim hands_over(network, link, flow, point, unlimited.fair.bottlenecks[flow])
+
   prove every trial: Trial {
     if trial.is_of(network, link) {
       (if trial.capacity(link).below(point) {
@@ -44,7 +32,7 @@ proof fn reading_is_right(
         trial.rate(flow) == unlimited.rate(flow)
       })
         and if point.below(trial.capacity(link)) {
-          trial.fair.bottlenecks[flow] == handover.next_bottlenecks
+          trial.fair.bottlenecks[flow] == unlimited.fair.bottlenecks[flow]
         }
     }
   } by {
@@ -171,10 +159,15 @@ proof fn same_bottlenecks(network: Network, link: Int, unlimited: Trial, trial: 
   same_members_sorted(now, then, (a, b) => a < b)
 }
 
-proof fn last_handover_is_takeover(network: Network, link: Int, all: [Handover]) {
-  require 0 <= link < network.links.size, are_in_turn(network.links[link], all)
-  require every handover in all { is_handover(network, link, handover) }
+proof fn last_handover_is_takeover(cutoff: Ratio, network: Network, link: Int, all: [Handover]) {
+  require are_from(cutoff, network, link, all)
   claim is_takeover_point(network, link, last_capacity(all))
+  claim all.is_empty() == network.links[link].crossings.is_empty()
+
+  if network.links[link].crossings.first() is some(first) {
+    prove all.any(handover => handover.flow == first.flow)
+      or is_early(network, link, first.flow, cutoff, last_capacity(all))
+  }
 
   point = last_capacity(all)
   prove every trial: Trial {
@@ -189,6 +182,158 @@ proof fn last_handover_is_takeover(network: Network, link: Int, all: [Handover])
   } by {
     trials.changes_start_on_the_link(network, link, trial, ample)
   }
+}
+
+// The handover is at this flow's reading, which is above `needed`.
+spec fn is_read(handover: Handover, trial: Trial, link: Link, flow: Size, needed: Ratio) -> Bool {
+  handover.flow == flow
+    and handover.capacity.value() == reading(trial, link, flow)
+    and needed.below(handover.capacity.value())
+    and trial.fair.bottlenecks.get(flow) == handover.next_bottlenecks
+}
+
+// These are read for the last flows in the order, back to one that is below `floor` or that isn't
+// above `needed`.
+spec fn are_read(
+  late: [Handover],
+  trial: Trial,
+  link: Link,
+  order: [Size],
+  floor: Ratio,
+  needed: Ratio,
+) -> Bool {
+  skipped = order.size - late.size
+  if skipped < 0 { return false }
+
+  next = load_after(trial, link, order, skipped)
+  (skipped == 0 or next.below(floor) or next.at_most(needed))
+    and every i, handover in late { is_read(handover, trial, link, order[skipped + i], needed) }
+}
+
+spec fn are_tied(all: [Handover], capacity: Ratio, fair: Allocation, flows: [Size]) -> Bool {
+  is_rising(all)
+    and (every flow in flows { all.any(handover => handover.flow == flow) })
+    and every handover in all {
+      flows.has(handover.flow)
+        and handover.capacity.value() == capacity
+        and fair.bottlenecks.get(handover.flow) == handover.next_bottlenecks
+    }
+}
+
+// The link's other flows have the right handovers, which are above what the guarantees need.
+spec fn are_all_but(rest: [Size], network: Network, link: Size, late: [Handover]) -> Bool {
+  upgraded = network.links.get(link) else return false
+  is_rising(late)
+    and (every flow in rest { crosses(flow, upgraded.crossings) })
+    and (every crossing in upgraded.crossings {
+      rest.has(crossing.flow) or late.any(handover => handover.flow == crossing.flow)
+    })
+    and every handover in late {
+      crosses(handover.flow, upgraded.crossings)
+        and not rest.has(handover.flow)
+        and is_handover(network, link, handover)
+        and loads.guaranteed_load(network, upgraded).below(handover.capacity.value())
+    }
+}
+
+// Readings rise with the order, so none that was skipped is above the last of those.
+proof fn late_are_right(
+  network: Network,
+  link: Size,
+  unlimited: Trial,
+  order: [Size],
+  cutoff: Ratio,
+  floor: Ratio,
+  late: [Handover],
+) {
+  require is_unlimited(network, link, unlimited)
+
+  upgraded = network.links[link]
+  needed = loads.guaranteed_load(network, upgraded)
+
+  require is_stopping_order(upgraded, unlimited.fair.levels, order)
+  require are_read(late, unlimited, upgraded, order, floor, needed)
+  require floor.at_most(cutoff), floor.at_most(unlimited.fair.loads[link].value())
+
+  skipped = order.size - late.size
+  rest = order[..skipped]
+  claim if needed.below(floor) {
+    are_from(cutoff, network, link, late)
+  } else {
+    are_all_but(rest, network, link, late) and every flow in rest {
+      hands_over(network, link, flow, needed, unlimited.fair.bottlenecks[flow])
+    }
+  }
+
+  filling_ends(unlimited, link, order)
+  prove every j in 0..late.size {
+    every i in 0..j {
+      late[i].capacity.value().below(late[j].capacity.value())
+        or (late[i].capacity.value() == late[j].capacity.value() and late[i].flow < late[j].flow)
+    }
+  } by {
+    prove stops_before(unlimited.fair.levels, order[skipped + i], order[skipped + j])
+    trials.load_by_rises(
+      unlimited,
+      upgraded,
+      unlimited.level(late[i].flow),
+      unlimited.level(late[j].flow),
+    )
+  }
+
+  prove every handover in late { is_handover(network, link, handover) } by {
+    point_is_right(network, link, unlimited, handover.flow)
+  }
+
+  prove every i in 0..late.size {
+    every j in 0..skipped { order[j] != late[i].flow }
+  } by {
+    prove stops_before(unlimited.fair.levels, order[j], order[skipped + i])
+  }
+
+  prove every i in skipped..order.size { late[i - skipped].flow == order[i] }
+  prove are_all_but(rest, network, link, late)
+  prove every flow in rest {
+    if needed.below(floor) {
+      is_early(network, link, flow, cutoff, last_capacity(late))
+    } else {
+      hands_over(network, link, flow, needed, unlimited.fair.bottlenecks[flow])
+    }
+  } by {
+    point_is_right(network, link, unlimited, flow)
+    (low, high) = (unlimited.level(flow), unlimited.level(order[skipped - 1]))
+    trials.load_by_rises(unlimited, upgraded, low, high)
+    point = point_for(network, upgraded, unlimited, flow)
+    prove if needed.below(floor) {
+      point.below(floor) and floor.at_most(last_capacity(late))
+    } else {
+      point == needed
+    }
+  }
+}
+
+proof fn ties_come_first(
+  network: Network,
+  link: Size,
+  fair: Allocation,
+  rest: [Size],
+  cutoff: Ratio,
+  tied: [Handover],
+  late: [Handover],
+) {
+  require link < network.links.size, are_all_but(rest, network, link, late)
+
+  needed = loads.guaranteed_load(network, network.links[link])
+
+  require are_tied(tied, needed, fair, rest)
+  require every flow in rest {
+    flow < fair.bottlenecks.size and hands_over(network, link, flow, needed, fair.bottlenecks[flow])
+  }
+
+  claim are_from(cutoff, network, link, tied + late)
+
+  prove is_rising(tied + late)
+  prove every handover in tied { is_handover(network, link, handover) }
 }
 
 // The rest shows that the running sums in `read_handovers` follow the unlimited link's load.
@@ -238,41 +383,33 @@ proof fn crossing_adds_speed(network: Network, crossings: [Crossing], at: Int, f
   ratio.laws_of_zero(crossing.part.value())
 }
 
-proof fn filling_starts(
-  trial: Trial,
-  link: Link,
-  starts: [Fraction],
-  weights: [Fraction],
-  stopped: [Size],
-) {
-  flows = trial.network.flows
+// The link's load at the moment when the first `count` flows in the order have stopped.
+spec fn load_after(trial: Trial, link: Link, order: [Size], count: Int) -> Ratio {
+  trial.load_by(
+    link,
+    if 0 < count <= order.size { trial.level(order[count - 1]) } else { ratio.zero() },
+  )
+}
 
-  require every crossing in link.crossings { crossing.flow < flows.size }, stopped.is_empty()
-  require every at, flow in flows { loads.value_at(starts, at) == flow.start() }
-  require every at, flow in flows { loads.value_at(weights, at) == flow.weight.value() }
+proof fn filling_ends(trial: Trial, at: Size, order: [Size]) {
+  require allocation.is_fair(trial.network, trial.fair), at < trial.network.links.size
 
-  claim trial.load_by(link, ratio.zero()) == loads.load(link.crossings, starts)
-  claim speed_without(trial.network, link, stopped) == loads.load(link.crossings, weights)
+  (network, link) = (trial.network, trial.network.links[at])
 
-  prove every crossing in link.crossings {
-    trial.rate_by(crossing.flow, ratio.zero()) == flows[crossing.flow].start()
-  } by {
-    ratio.laws_of_zero(flows[crossing.flow].weight.value())
-    ratio.laws_of_zero(flows[crossing.flow].start())
-  }
+  require is_stopping_order(link, trial.fair.levels, order)
 
+  claim load_after(trial, link, order, order.size) == trial.fair.loads[at].value()
+  claim speed_without(network, link, order) == ratio.zero()
+
+  level = if order.last() is some(last) { trial.level(last) } else { ratio.zero() }
+  prove every crossing in link.crossings { trial.level(crossing.flow).at_most(level) }
   totals.are_equal(
     link.crossings,
-    flow => trial.rate_by(flow, ratio.zero()),
-    flow => loads.value_at(starts, flow),
+    flow => trial.rate_by(flow, level),
+    flow => loads.value_at(trial.fair.rates, flow),
   )
 
-  network = trial.network
-  totals.are_equal(
-    link.crossings,
-    flow => weight_if(network, flow, not stopped.has(flow)),
-    flow => loads.value_at(weights, flow),
-  )
+  totals.of_zeros(link.crossings, flow => weight_if(network, flow, not order.has(flow)))
 }
 
 // No flow stops between one in the order and the next, so the load rises at a steady speed.
@@ -322,12 +459,11 @@ proof fn filling_advances(
   )
 }
 
-proof fn flow_stops(network: Network, link: Link, order: [Size], at: Int, rest: Ratio) {
+proof fn flow_stops(network: Network, link: Link, order: [Size], at: Int) {
   require 0 <= at < order.size, every i in 0..at { order[i] != order[at] }
-
-  require rest.plus(speed_of(network, link.crossings, order[at]))
-    == speed_without(network, link, order[..at])
-  claim rest == speed_without(network, link, order[..at + 1])
+  claim speed_without(network, link, order[..at])
+    == speed_without(network, link, order[..at + 1])
+      .plus(speed_of(network, link.crossings, order[at]))
 
   (flow, before, after) = (order[at], order[..at], order[..at + 1])
 
@@ -337,27 +473,4 @@ proof fn flow_stops(network: Network, link: Link, order: [Size], at: Int, rest: 
     other => weight_if(network, other, not after.has(other)),
     other => weight_if(network, other, other == flow),
   )
-
-  speed = speed_of(network, link.crossings, flow)
-  ratio.adding_keeps_order(rest, speed_without(network, link, after), speed)
-  ratio.adding_keeps_order(speed_without(network, link, after), rest, speed)
-}
-
-proof fn readings_are_in_turn(trial: Trial, link: Link, order: [Size], found: [Handover]) {
-  require every crossing in link.crossings { crossing.flow < trial.network.flows.size }
-  require is_stopping_order(link, trial.fair.levels, order), found.size == order.size
-  require every i, handover in found {
-    handover.flow == order[i] and is_read_from(trial, link, handover)
-  }
-
-  claim are_in_turn(link, found)
-
-  prove every j in 0..found.size {
-    every i in 0..j {
-      found[i].capacity.value().below(found[j].capacity.value())
-        or (found[i].capacity.value() == found[j].capacity.value() and order[i] < order[j])
-    }
-  } by {
-    trials.load_by_rises(trial, link, trial.level(order[i]), trial.level(order[j]))
-  }
 }
