@@ -8,6 +8,7 @@ import subprocess
 
 FLOWS = 8000
 MOST_FOR_UPGRADE = 8  # times as long as `rates`
+MOST_FOR_SURVEY = 3  # times as long as without the links that carry nothing
 
 
 def timed(lines, command, *arguments):
@@ -74,11 +75,32 @@ def check_short_upgrades(flows):
         expect_quick(name, seconds, yardstick, MOST_FOR_UPGRADE)
 
 
+def check_same_survey(name, lines, padded, names):
+    """The padded network has the same rows, and then one of zeros for each of the names."""
+    usual, yardstick = timed(lines, "survey")
+    report, seconds = timed(padded, "survey")
+    zeros = [[extra, "0", "0", "0", "0.000", "none"] for extra in names]
+    rows, usual_rows = ([line.split() for line in text.splitlines()] for text in (report, usual))
+    assert rows == usual_rows + zeros, name
+    expect_quick(name, seconds, yardstick, MOST_FOR_SURVEY)
+
+
+def check_unused_links():
+    lines = [f"link a{k} {2000 + 163 * k}" for k in range(50)]
+    for i in range(5000):
+        lines.append(f"flow f{i} demand {2 + i % 199}")
+        lines += [f"path 1/2 a{i % 50} a{i % 47}", f"path 1/2 a{i % 43} a{i % 41}"]
+    names = [f"a{k}" for k in range(50, 2050)]
+    padded = lines + [f"link {name} 1000" for name in names]
+    check_same_survey("a survey with unused links", lines, padded, names)
+
+
 def main():
     rng = random.Random(1)
     check_short_upgrades(with_measured_weights(rng))
     check_short_upgrades(with_measured_splits(rng))
     check_roomy_hub()
+    check_unused_links()
 
 
 main()
