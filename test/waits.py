@@ -95,11 +95,32 @@ def check_unused_links():
     check_same_survey("a survey with unused links", lines, padded, names)
 
 
+def check_harmless_failures(rng):
+    """A failure that moves no traffic costs next to nothing, whatever it's made of."""
+    links = [f"link a{k} {rng.randint(1000, 9000)}" for k in range(30)]
+    flows = [
+        f"flow f{n} weight {rng.randint(1, 4)} demand {rng.randint(2, 200)}\n"
+        + "\n".join(f"path 1/2 a{rng.randrange(30)} a{rng.randrange(30)}" for _ in range(2))
+        for n in range(2000)
+    ]
+    names = [f"x{k}" for k in range(500)]
+    spares = [f"link {name} 100000" for name in names]
+    groups = [f"group g{name} {name} {rng.choice(names)}" for name in names]
+    grouped, extras = links + spares + groups + flows, names + [f"g{name}" for name in names]
+    check_same_survey("a survey with groups of spares", links + flows, grouped, extras)
+
+    # Each flow's standby is the first spare, or else any of them.
+    on_first = links + spares[:1] + [f"{flow}\npath 0 {names[0]}" for flow in flows]
+    on_any = links + spares + [f"{flow}\npath 0 {rng.choice(names)}" for flow in flows]
+    check_same_survey("a survey with standby links", on_first, on_any, names[1:])
+
+
 def main():
     rng = random.Random(1)
     check_short_upgrades(with_measured_weights(rng))
     check_short_upgrades(with_measured_splits(rng))
     check_roomy_hub()
+    check_harmless_failures(rng)
     check_unused_links()
 
 
