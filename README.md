@@ -287,6 +287,6 @@ networks with small whole weights, `rates` took 0.1 s for 200 links and 5,000 fl
 and 20,000, and 15 s for 2,000 and 100,000, where it printed 160 MB. Many different denominators
 cost far more: with weights such as 1/48213 and splits such as 317/1204, 200 links and 5,000 flows
 took 20 s and printed 105 MB. `upgrade` takes about three times as long, and more only for the long
-handovers that it lists. `fail` takes about twice as long, and `policers` about a quarter longer.
-`survey` solves the network again for each link and group, on all cores. On four, it took 12 s for
-200 links and 5,000 flows, and 45 s for 400 and 8,000.
+handovers that it lists. `fail` takes about twice as long, and `policers` up to half as long again.
+`survey` solves the network again for each link that a flow crosses, and each group that has such a
+link, on all cores. On four, it took 12 s for 200 links and 5,000 flows, and 45 s for 400 and 8,000.

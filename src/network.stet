@@ -214,6 +214,17 @@ pub fn Network.with_flows(self, take flows: List<Flow>) -> Network {
   Network.new(links, flows, copy @groups[..])
 }
 
+// Flows whose paths put just as much on each link can keep the same crossings.
+pub spec fn Network.with_like_flows(self, flows: List<Flow>) -> Network {
+  require flows.size == @flows.size
+  require every flow in flows { sum_of_fractions(flow.paths) == ratio.one() }
+  require every at, flow in flows {
+    every link in 0..@links.size { part_on(flow.paths, link) == part_on(@flows[at].paths, link) }
+  }
+
+  Network { links: @links, flows: Frozen.of(flows), groups: @groups }
+}
+
 // All that can fail under one name: each link alone, and then each group.
 pub fn Network.failures(self) -> List<Group> {
   claim result.size == @links.size + @groups.size and identical(result[@links.size..], @groups[..])

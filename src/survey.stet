@@ -76,9 +76,19 @@ pub fn rows(network: Network, before: Allocation) -> List<Row> {
 pub fn Row.breaks_a_guarantee(self) -> Bool { @outcome is :overloads(_) or @guarantees_lost > 0 }
 
 fn row_for(network: Network, before: Allocation, failure: Group) -> Row {
+  proved require is_fair(network, before)
   claim is_row(result, network, before, failure)
 
   down = Set.of(failure.links)
+
+  // An inventory may have thousands of links that no flow crosses, so this looks at no flow.
+  if failure.links.all(link => network.links[link].crossings.is_empty()) {
+    proof rerouting.unused_links_change_nothing(network, down, before)
+    proof no_flow_drops(network.flows, down, before.rates)
+    outcome = Outcome.fits(Losses { losing: 0, rate_lost: Fraction.zero() })
+    return Row { name: failure.name, cut_off: 0, guarantees_lost: 0, outcome }
+  }
+
   outcome = Outcome.fits(
     losses(network, down, before, rerouting.fair_rates(network, down))
   ) catch e {
@@ -122,4 +132,11 @@ fn is_worse(a: Row, b: Row) -> Bool {
       second.rate_lost.is_below(first.rate_lost)
     else => a.guarantees_lost > b.guarantees_lost
   }
+}
+
+proof fn no_flow_drops(flows: [Flow], down: Set<Size>, rates: [Fraction]) {
+  claim count_losing(flows, down, rates, rates) == 0
+  claim total_of_dropping(rates, flows.size, rates, rates) == ratio.zero()
+
+  if flows.size > 0 { no_flow_drops(flows[..flows.size - 1], down, rates) }
 }
