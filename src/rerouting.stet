@@ -179,7 +179,6 @@ pub proof fn unused_links_change_nothing(network: Network, down: Set<Size>, fair
 
   rerouted = network.with_like_flows(flows)
   prove identical(flows.map(flow => flow.minimum), network.flows.map(flow => flow.minimum))
-  prove is_rerouted(rerouted, network, down)
   prove is_fair(rerouted, fair)
 }
 
@@ -199,12 +198,8 @@ proof fn keeps_its_fractions(flow: Flow, down: Set<Size>) {
   claim sum_of_fractions(left.paths) == ratio.one()
 
   empty_paths_add_nothing(flow.paths, down, 0)
-  ratio.equality_of(0, 1, 1, 1)
-  prove left.paths.size > 0 and avoids(left.paths[0], down)
   prove every path in left.paths {
     path.fraction.value().times(ratio.one()) == path.fraction.value()
-  } by {
-    ratio.product_of(path.fraction.value().top, path.fraction.value().bottom, 1, 1)
   }
 }
 

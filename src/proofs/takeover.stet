@@ -300,6 +300,7 @@ proof fn late_are_right(
       hands_over(network, link, flow, needed, unlimited.fair.bottlenecks[flow])
     }
   } by {
+    // Its handover is at `point`, and its reading is at most the one where reading stopped.
     point_is_right(network, link, unlimited, flow)
     (low, high) = (unlimited.level(flow), unlimited.level(order[skipped - 1]))
     trials.load_by_rises(unlimited, upgraded, low, high)
@@ -331,9 +332,6 @@ proof fn ties_come_first(
   }
 
   claim are_from(cutoff, network, link, tied + late)
-
-  prove is_rising(tied + late)
-  prove every handover in tied { is_handover(network, link, handover) }
 }
 
 // The rest shows that the running sums in `read_handovers` follow the unlimited link's load.
@@ -402,7 +400,6 @@ proof fn filling_ends(trial: Trial, at: Size, order: [Size]) {
   claim speed_without(network, link, order) == ratio.zero()
 
   level = if order.last() is some(last) { trial.level(last) } else { ratio.zero() }
-  prove every crossing in link.crossings { trial.level(crossing.flow).at_most(level) }
   totals.are_equal(
     link.crossings,
     flow => trial.rate_by(flow, level),
