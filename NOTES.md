@@ -1,12 +1,15 @@
 # Notes
 
 ## Open questions
-None.
+- **Should a flow whose fair rate is below one step get a step too?** Only flows with at least one
+  step's worth are kept from 0. So in steps of 64, a flow with a demand of 30 and no minimum is set
+  to 0 even on an empty link. That is its nearest step, so it isn't named and the exit code is 0.
+  Any minimum above 0 gets it a step.
 
 ## Rules that must always hold
 1. No link ever carries more than its capacity.
-2. Every flow gets at least its minimum or its demand, whichever is less, and never more than its
-   demand. A flow that a failure cuts off gets 0, and rules 2 to 5 leave it out.
+2. Every flow's rate is at least its minimum or its demand, whichever is less, and never more than
+   its demand. A flow that a failure cuts off gets 0, and rules 2 to 5 leave it out.
 3. A flow left short of its demand crosses a link that is exactly full, and that link is named.
 4. Shares are fair: on a flow's bottleneck, no other flow gets more above its minimum, per unit of
    weight.
@@ -17,15 +20,15 @@ None.
    any less holds a flow back or can't carry them.
 8. A link that's down carries nothing, and flows with a path left get the fair rates of the rerouted
    network.
-9. No guarantee is lost silently. `policers` never prints a setting below a flow's minimum and exits
-   with 0.
+9. No guarantee is lost silently. `policers` never prints a setting below a flow's minimum and
+   exits with 0.
 10. Each survey row agrees with `fail` for that name.
-11. Every policer setting that's printed is a whole number of steps. Settings are safe: they overload
-    no link, and each is at least its flow's minimum or demand, whichever is less, and at most its
-    demand rounded up to a whole step. They needn't keep rules 3 and 4.
+11. Every policer setting that's printed is a whole number of steps. Settings are safe: they
+    overload no link, and each is at least its flow's minimum or demand, whichever is less, and at
+    most its demand rounded up to a whole step. They needn't keep rules 3 and 4.
 12. The loads that `policers` shows are exactly those that the printed settings give.
-13. If the nearest steps are safe, they are the settings. A step is refused as too coarse only if the
-    rounded-up guarantees overload a link.
+13. If the nearest steps are safe, they are the settings. A step is refused as too coarse only if
+    the rounded-up guarantees overload a link.
 14. A flow whose fair rate is at least one step is set to 0 only if that step can't fit beside the
     rounded-up guarantees and the first steps of the flows ahead of it.
 

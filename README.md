@@ -274,7 +274,10 @@ are safe. So the command would crash rather than print unsafe ones.
   `full` column for links.
 - The order of a survey's rows, and that each printed row agrees with what `fail` prints.
 - What `policers` does when the nearest steps aren't safe: that its settings always pass their
-  check, how close they are to the fair rates, and which flows and links it names on standard error.
+  check, which flows get a first step, and how close the rest are to the fair rates.
+- Which flows and links `policers` names on standard error.
+- That an upgrade that lists few handovers takes a few times as long as `rates`, and that links
+  which no flow crosses add little to a survey's time.
 - Reading the command line, finding the links that its names stand for, and turning the results into
   text and exit codes, including the choice of an upgrade's closing sentence. All that the commands
   print is compared with the model on generated networks. A script checks every cell of the tables

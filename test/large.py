@@ -263,7 +263,8 @@ def check_policers(capacities, flows, fair, step):
             departures.append((name, str(count), str(nearest)))
     assert departures and named == departures
     assert log.splitlines()[len(departures) :] == [
-        f"fairshare: the setting for {name} is {setting}, below its guarantee of {flows[name].minimum}"
+        f"fairshare: the setting for {name} is {setting}, "
+        f"below its guarantee of {flows[name].minimum}"
         for name, setting in cut.items()
     ]
 
