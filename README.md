@@ -55,7 +55,8 @@ A decimal that had to be rounded begins with `~`. Give `-` as the file to read s
 
 ## An upgrade
 
-`upgrade FILE LINK CAPACITY` compares today's rates with those at the link's new capacity.
+`upgrade FILE LINK CAPACITY` compares today's rates with those at the link's new capacity, which may
+be higher or lower.
 
     $ out/fairshare upgrade examples/backbone.net west 15
     Capacity of west: 10 -> 15
@@ -180,6 +181,9 @@ the file's order, after the lines about steps:
 Raising a flow's demand to its minimum protects the whole guarantee.
 
 If the guarantees overload a link once they're rounded up, the step is too coarse and is refused.
+
+A flow with no minimum and a fair rate under half a step is set to 0, even on an empty link. It
+isn't named, and the exit code is 0. A smaller step, or any minimum above 0, avoids that.
 
 ## Exit codes
 
