@@ -69,6 +69,37 @@ test "rounded rates are marked, and tied bottlenecks are all named" with scenari
   })
 }
 
+test "a file may have CR LF, links below their paths, a loop and a standby" with scenarios {
+  input = """
+    link a 6
+    flow loop demand 9
+      path 1 a b a
+    flow web weight 2 demand 9
+      path 1 b a
+    flow mail demand 9
+      path 1 c
+      path 0 a
+    link b 4.5
+    link c 7
+    """
+
+  expected = """
+    flow   rate  demand  bottleneck  exact rate
+    loop  1.500   9.000  a, b        3/2
+    web   3.000   9.000  a, b        3
+    mail  7.000   9.000  c           7
+
+    link   load  capacity  full  exact load
+    a     6.000     6.000  yes   6
+    b     4.500     4.500  yes   9/2
+    c     7.000     7.000  yes   7
+    """
+
+  with_tool(() => {
+    expect run_command("rates -", input: input.replace("\n", "\r\n") + "\r\n") == printed(expected)
+  })
+}
+
 test "every overloaded link is named, and no rates are printed" with scenarios {
   stderr = """
     fairshare: guarantees overload a: they need 4, and it has 3
@@ -114,6 +145,104 @@ test "an upgrade shows who gains, who loses and which link takes over" with scen
 
   with_tool(() => {
     expect run_command("upgrade backbone.net west 15") == printed(expected)
+  })
+}
+
+test "an upgrade can cost a flow that doesn't cross the link" with scenarios {
+  input = """
+    link first 1
+    link second 6
+    flow local demand 9
+      path 1 second
+    flow long minimum 1/2 demand 9
+      path 1 first second
+    """
+
+  expected = """
+    Capacity of first: 1 -> 2
+
+    Flows: 1 gaining, 1 losing, 0 unchanged
+
+    flow   effect     by  before  after  bottleneck  exact rate
+    long   gains   1.000   1.000  2.000  first       1 -> 2
+    local  loses   1.000   5.000  4.000  second      5 -> 4
+
+    The capacity at which first stops holding each flow back:
+
+    flow  capacity  next bottleneck  exact capacity
+    long     3.250  second           13/4
+
+    Beyond a capacity of 3.250 (exactly 13/4), link second takes over.
+    More than that on first changes no rate.
+    """
+
+  with_tool(() => {
+    expect run_command("upgrade - first 2", input: input) == printed(expected)
+  })
+}
+
+test "after a downgrade, having that much already means today's capacity" with scenarios {
+  input = """
+    link a 20
+    link b 4
+    link c 4
+    flow x demand 9
+      path 1 a c
+    flow y demand 9
+      path 1 a b
+    flow voice demand 1
+      path 1 a
+    flow fax demand 2
+      path 1 a
+    """
+
+  expected = """
+    Capacity of a: 20 -> 3
+
+    Flows: 0 gaining, 4 losing, 0 unchanged
+
+    flow   effect     by  before  after  bottleneck         exact rate
+    x      loses   3.250   4.000  0.750  c -> a             4 -> 3/4
+    y      loses   3.250   4.000  0.750  b -> a             4 -> 3/4
+    voice  loses   0.250   1.000  0.750  (demand met) -> a  1 -> 3/4
+    fax    loses   1.250   2.000  0.750  (demand met) -> a  2 -> 3/4
+
+    The capacity at which a stops holding each flow back:
+
+    flow   capacity  next bottleneck  exact capacity
+    voice     4.000  (demand met)     4
+    fax       7.000  (demand met)     7
+    x        11.000  c                11
+    y        11.000  b                11
+
+    Beyond a capacity of 11, links b, c take over.
+    More than that on a changes no rate, and it has that much already.
+    """
+
+  with_tool(() => {
+    expect run_command("upgrade - a 3", input: input) == printed(expected)
+  })
+}
+
+test "an upgrade ignores a standby" with scenarios {
+  input = """
+    link a 10
+    link b 10
+    flow bank minimum 5 demand 8
+      path 1 a
+      path 0 b
+    """
+
+  expected = """
+    Capacity of b: 10 -> 0
+
+    Flows: 0 gaining, 0 losing, 1 unchanged
+
+    No flow crosses b, so its capacity changes no rate.
+    """
+
+  with_tool(() => {
+    expect run_command("upgrade - b 0", input: input) == printed(expected)
   })
 }
 
@@ -742,6 +871,29 @@ test "a setting goes by the exact rate and not its decimal, and may be 0" with s
   })
 }
 
+test "the steps are exact even where a setting is shown as ~0.000" with scenarios {
+  input = """
+    link a 1
+    flow voice minimum 0.000128 demand 0.000128
+      path 1 a
+    flow web demand 0.5
+      path 1 a
+    """
+
+  expected = """
+    flow   steps  setting  fair rate
+    voice      2   ~0.000     ~0.000
+    web     7813   ~0.500      0.500
+
+    link    load  capacity  full  exact load
+    a     ~0.500     1.000  no    1563/3125
+    """
+
+  with_tool(() => {
+    expect run_command("policers - 0.000064", input: input) == printed(expected)
+  })
+}
+
 test "a wrong step is reported in preference to any mistake in the file" with scenarios {
   file = each("backbone.net", "missing.net", "-")
   with_tool(() => {
@@ -877,6 +1029,26 @@ test "a flow whose fair rate is below one step takes none from a larger flow" wi
 
   with_tool(() => {
     expect run_command("policers - 1", input: input) == CommandResult { stdout, stderr }
+  })
+}
+
+test "a small flow with no minimum is set to 0 and isn't named, even on an empty link"
+    with scenarios {
+  input = on_one_link(1000, ["kiosk demand 30", "alarm minimum 1 demand 30", "till demand 32"])
+  stdout = """
+    flow   steps  setting  fair rate
+    kiosk      0    0.000     30.000
+    alarm      1   64.000     30.000
+    till       1   64.000     32.000
+
+    link     load  capacity  full  exact load
+    a     128.000  1000.000  no    128
+
+    """
+
+  stderr = "fairshare: the steps for alarm are 1 and not 0, to keep its guarantee\n"
+  with_tool(() => {
+    expect run_command("policers - 64", input: input) == CommandResult { stdout, stderr }
   })
 }
 
@@ -1189,6 +1361,22 @@ test "input that can't be used exits with 2" with scenarios {
     expect run_command("upgrade backbone.net west -1")
       == refused("CAPACITY isn't valid (see --help)")
     expect run_command(each("", "rates", "fill backbone.net")).exit_code == 2
+  })
+}
+
+test "a flow's fractions have to add up to exactly 1" with scenarios {
+  input = """
+    # A third, cut to three places.
+    link a 10
+    link b 10
+    flow web demand 5
+      path 0.333 a
+      path 2/3 b
+    """
+
+  with_tool(() => {
+    expect run_command("rates -", input: input)
+      == refused("line 4: the paths of web add up to 2999/3000, and not to 1")
   })
 }
 
