@@ -97,7 +97,12 @@ spec fn is_next_at(all: [Handover], capacity: Ratio, link: Size) -> Bool {
 }
 
 // These are right and in order. Each flow that crosses the link has one, unless it comes too early.
-pub spec fn are_from(cutoff: Ratio, network: Network, link: Int, all: [Handover]) -> Bool {
+pub spec fn lists_handovers_from(
+  cutoff: Ratio,
+  network: Network,
+  link: Int,
+  all: [Handover],
+) -> Bool {
   if not (0 <= link < network.links.size) { return false }
   crossings = network.links[link].crossings
   is_rising(all)
@@ -144,7 +149,7 @@ pub fn handovers(network: Network, link: Size, cutoff: Fraction) -> List<Handove
     result.is_empty() == network.links[link].crossings.is_empty()
   }
 
-  claim if succeeds { are_from(cutoff.value(), network, link, result) }
+  claim if succeeds { lists_handovers_from(cutoff.value(), network, link, result) }
   claim if succeeds { is_takeover_point(network, link, last_capacity(result)) }
 
   ample = network.with_capacity(link, never_full(network, network.links[link]))
@@ -152,7 +157,7 @@ pub fn handovers(network: Network, link: Size, cutoff: Fraction) -> List<Handove
   needed = loads.needed(network, network.links[link])
   floor = cutoff.lesser(fair.loads[link])
   order = by_rising_level(ample.links[link], fair.levels)
-  late = read_handovers(ample, fair, link, order, floor, needed)
+  late = replay_backward(ample, fair, link, order, floor, needed)
 
   spec unlimited = Trial { network: ample, fair }
   proof loads.load_rises_with_rates(
@@ -184,14 +189,14 @@ fn tied_at(capacity: Fraction, fair: Allocation, flows: [Size]) -> List<Handover
     flow < fair.bottlenecks.size and every i in 0..j { flows[i] != flow }
   }
 
-  claim are_tied(result, capacity.value(), fair, flows)
+  claim lists_ties(result, capacity.value(), fair, flows)
 
   flows.sorted().map(flow => Handover { flow, capacity, next_bottlenecks: fair.bottlenecks[flow] })
 }
 
 // Replays the filling of one link backward from its end, and notes its load as each of its flows
 // stops, for as long as that is at least `floor` and above `needed`.
-fn read_handovers(
+fn replay_backward(
   network: Network,
   fair: Allocation,
   link: Size,
@@ -203,7 +208,14 @@ fn read_handovers(
   proved require allocation.is_fair(network, fair)
   proved require is_stopping_order(network.links[link], fair.levels, order)
   spec trial = Trial { network, fair }
-  claim are_read(result, trial, network.links[link], order, floor.value(), needed.value())
+  claim lists_stopping_loads(
+    result,
+    trial,
+    network.links[link],
+    order,
+    floor.value(),
+    needed.value(),
+  )
 
   upgraded = network.links[link]
   speeds = speeds_on(network, upgraded)
@@ -213,7 +225,7 @@ fn read_handovers(
     invariant load.value() == load_after(trial, upgraded, order, at)
     invariant rising.value() == speed_without(network, upgraded, order[..at])
     invariant found.size == order.size - at and every i, handover in found {
-      is_read(handover, trial, upgraded, order[order.size - 1 - i], needed.value())
+      is_at_stopping_load(handover, trial, upgraded, order[order.size - 1 - i], needed.value())
     }
 
     if load.is_below(floor) or not needed.is_below(load) { break }

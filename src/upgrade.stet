@@ -15,7 +15,7 @@ pub data Study {
   guaranteed: Fraction,  // the capacity that the link's guarantees need
   before: Today,
   after: Allocation,
-  // those above today's capacity, or above the proposed one if it's lower
+  // those above the lower of today's capacity and the proposed one
   handovers: List<Handover>,
   takeover: Takeover?,
 }
@@ -27,18 +27,13 @@ pub spec fn draws_on(study: Study, network: Network, all: [Handover]) -> Bool {
   link = network.links.get(study.link) else return false
   (current, proposed) = (link.capacity.value(), study.capacity.value())
   lower = if proposed.below(current) { proposed } else { current }
-  all_are_right = takeover.are_from(lower, network, study.link, all)
-  listed = all.filter(handover => is_above_either(handover, link.capacity, study.capacity))
+  all_are_right = takeover.lists_handovers_from(lower, network, study.link, all)
+  listed = all.filter(handover => lower.below(handover.capacity.value()))
   all_are_right
     and identical(study.handovers, listed)
     and if study.takeover is some(last) {
       last.capacity.value() == takeover.last_capacity(all) and takeover.names_successors(last, all)
     }
-}
-
-spec fn is_above_either(handover: Handover, current: Fraction, proposed: Fraction) -> Bool {
-  current.value().below(handover.capacity.value())
-    or proposed.value().below(handover.capacity.value())
 }
 
 // Fails if the guarantees would overload a link after the upgrade.
@@ -78,25 +73,17 @@ pub fn study(network: Network, link: Size, capacity: Fraction) -> Study {
 
   after = allocate(network.with_capacity(link, capacity))
   before = Today.fair(allocate(network)) catch e { Today.overloaded(e.links) }
-  current = network.links[link].capacity
-  handovers = takeover.handovers(network, link, cutoff: current.lesser(capacity))
-  found = Study {
+  lower = network.links[link].capacity.lesser(capacity)
+  handovers = takeover.handovers(network, link, cutoff: lower)
+  Study {
     link,
     capacity,
     guaranteed: loads.needed(network, network.links[link]),
     before,
     after,
-    handovers: handovers.filter(
-      handover => current.is_below(handover.capacity) or capacity.is_below(handover.capacity)
-    ),
+    handovers: handovers.filter(handover => lower.is_below(handover.capacity)),
     takeover: takeover.last_of(handovers),
   }
-
-  prove identical(
-    found.handovers,
-    handovers.filter(handover => is_above_either(handover, current, capacity)),
-  )
-  found
 }
 
 pub fn effect(before: Fraction, after: Fraction) -> Effect {

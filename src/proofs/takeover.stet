@@ -8,13 +8,13 @@ spec fn is_unlimited(network: Network, link: Int, trial: Trial) -> Bool {
 }
 
 // The load that the unlimited link has as the flow stops.
-spec fn reading(unlimited: Trial, link: Link, flow: Size) -> Ratio {
+spec fn stopping_load(unlimited: Trial, link: Link, flow: Size) -> Ratio {
   unlimited.load_by(link, unlimited.level(flow))
 }
 
-// A flow is handed over at its reading, but no lower than the guarantees need.
+// A flow is handed over at its stopping load, but no lower than the guarantees need.
 spec fn point_for(network: Network, link: Link, unlimited: Trial, flow: Size) -> Ratio {
-  (load, needed) = (reading(unlimited, link, flow), loads.guaranteed_load(network, link))
+  (load, needed) = (stopping_load(unlimited, link, flow), loads.guaranteed_load(network, link))
   if load.below(needed) { needed } else { load }
 }
 
@@ -36,7 +36,7 @@ proof fn point_is_right(network: Network, link: Int, unlimited: Trial, flow: Siz
         }
     }
   } by {
-    // No trial is below what the guarantees need, so raising the reading to that passes none.
+    // No trial is below what the guarantees need, so raising the point to that passes none.
     prove fits_guarantees(network, link, trial.capacity(link))
     compare_with_unlimited(network, link, unlimited, trial, flow)
     trials.rates_follow_levels(network, link, trial, unlimited, flow)
@@ -160,7 +160,7 @@ proof fn same_bottlenecks(network: Network, link: Int, unlimited: Trial, trial: 
 }
 
 proof fn last_handover_is_takeover(cutoff: Ratio, network: Network, link: Int, all: [Handover]) {
-  require are_from(cutoff, network, link, all)
+  require lists_handovers_from(cutoff, network, link, all)
   claim is_takeover_point(network, link, last_capacity(all))
   claim all.is_empty() == network.links[link].crossings.is_empty()
 
@@ -184,17 +184,23 @@ proof fn last_handover_is_takeover(cutoff: Ratio, network: Network, link: Int, a
   }
 }
 
-// The handover is at this flow's reading, which is above `needed`.
-spec fn is_read(handover: Handover, trial: Trial, link: Link, flow: Size, needed: Ratio) -> Bool {
+// The handover is at this flow's stopping load, which is above `needed`.
+spec fn is_at_stopping_load(
+  handover: Handover,
+  trial: Trial,
+  link: Link,
+  flow: Size,
+  needed: Ratio,
+) -> Bool {
   handover.flow == flow
-    and handover.capacity.value() == reading(trial, link, flow)
+    and handover.capacity.value() == stopping_load(trial, link, flow)
     and needed.below(handover.capacity.value())
     and trial.fair.bottlenecks.get(flow) == handover.next_bottlenecks
 }
 
-// These are read for the last flows in the order, back to one that is below `floor` or that isn't
-// above `needed`.
-spec fn are_read(
+// These are at the stopping loads of the last flows in the order, back to one that is below `floor`
+// or that isn't above `needed`.
+spec fn lists_stopping_loads(
   late: [Handover],
   trial: Trial,
   link: Link,
@@ -206,11 +212,12 @@ spec fn are_read(
   if skipped < 0 { return false }
 
   next = load_after(trial, link, order, skipped)
-  (skipped == 0 or next.below(floor) or next.at_most(needed))
-    and every i, handover in late { is_read(handover, trial, link, order[skipped + i], needed) }
+  (skipped == 0 or next.below(floor) or next.at_most(needed)) and every i, handover in late {
+    is_at_stopping_load(handover, trial, link, order[skipped + i], needed)
+  }
 }
 
-spec fn are_tied(all: [Handover], capacity: Ratio, fair: Allocation, flows: [Size]) -> Bool {
+spec fn lists_ties(all: [Handover], capacity: Ratio, fair: Allocation, flows: [Size]) -> Bool {
   is_rising(all)
     and (every flow in flows { all.any(handover => handover.flow == flow) })
     and every handover in all {
@@ -221,7 +228,12 @@ spec fn are_tied(all: [Handover], capacity: Ratio, fair: Allocation, flows: [Siz
 }
 
 // The link's other flows have the right handovers, which are above what the guarantees need.
-spec fn are_all_but(rest: [Size], network: Network, link: Size, late: [Handover]) -> Bool {
+spec fn lists_handovers_except(
+  rest: [Size],
+  network: Network,
+  link: Size,
+  late: [Handover],
+) -> Bool {
   upgraded = network.links.get(link) else return false
   is_rising(late)
     and (every flow in rest { crosses(flow, upgraded.crossings) })
@@ -236,7 +248,7 @@ spec fn are_all_but(rest: [Size], network: Network, link: Size, late: [Handover]
     }
 }
 
-// Readings rise with the order, so none that was skipped is above the last of those.
+// Stopping loads rise with the order, so none that was skipped is above the last of those.
 proof fn late_are_right(
   network: Network,
   link: Size,
@@ -252,15 +264,15 @@ proof fn late_are_right(
   needed = loads.guaranteed_load(network, upgraded)
 
   require is_stopping_order(upgraded, unlimited.fair.levels, order)
-  require are_read(late, unlimited, upgraded, order, floor, needed)
+  require lists_stopping_loads(late, unlimited, upgraded, order, floor, needed)
   require floor.at_most(cutoff), floor.at_most(unlimited.fair.loads[link].value())
 
   skipped = order.size - late.size
   rest = order[..skipped]
   claim if needed.below(floor) {
-    are_from(cutoff, network, link, late)
+    lists_handovers_from(cutoff, network, link, late)
   } else {
-    are_all_but(rest, network, link, late) and every flow in rest {
+    lists_handovers_except(rest, network, link, late) and every flow in rest {
       hands_over(network, link, flow, needed, unlimited.fair.bottlenecks[flow])
     }
   }
@@ -292,7 +304,7 @@ proof fn late_are_right(
   }
 
   prove every i in skipped..order.size { late[i - skipped].flow == order[i] }
-  prove are_all_but(rest, network, link, late)
+  prove lists_handovers_except(rest, network, link, late)
   prove every flow in rest {
     if needed.below(floor) {
       is_early(network, link, flow, cutoff, last_capacity(late))
@@ -300,7 +312,7 @@ proof fn late_are_right(
       hands_over(network, link, flow, needed, unlimited.fair.bottlenecks[flow])
     }
   } by {
-    // Its handover is at `point`, and its reading is at most the one where reading stopped.
+    // Its handover is at `point`, and its stopping load is at most the one where the replay ended.
     point_is_right(network, link, unlimited, flow)
     (low, high) = (unlimited.level(flow), unlimited.level(order[skipped - 1]))
     trials.load_by_rises(unlimited, upgraded, low, high)
@@ -322,19 +334,19 @@ proof fn ties_come_first(
   tied: [Handover],
   late: [Handover],
 ) {
-  require link < network.links.size, are_all_but(rest, network, link, late)
+  require link < network.links.size, lists_handovers_except(rest, network, link, late)
 
   needed = loads.guaranteed_load(network, network.links[link])
 
-  require are_tied(tied, needed, fair, rest)
+  require lists_ties(tied, needed, fair, rest)
   require every flow in rest {
     flow < fair.bottlenecks.size and hands_over(network, link, flow, needed, fair.bottlenecks[flow])
   }
 
-  claim are_from(cutoff, network, link, tied + late)
+  claim lists_handovers_from(cutoff, network, link, tied + late)
 }
 
-// The rest shows that the running sums in `read_handovers` follow the unlimited link's load.
+// The rest shows that the running sums in `replay_backward` follow the unlimited link's load.
 
 spec fn is_stopping_order(link: Link, levels: [Fraction], order: [Size]) -> Bool {
   (every crossing in link.crossings { order.has(crossing.flow) }) and every j, flow in order {
