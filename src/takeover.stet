@@ -2,9 +2,9 @@
 //
 // Filling goes the same way, whatever a link's capacity, until that link is full. So one run with
 // the link unlimited covers every capacity: the link stops holding a flow back once it can carry
-// what it had on it, in that run, when the flow froze. Idle guarantees are no load in that run,
-// but there are no rates unless the link can carry them too, so no handover is below what they
-// need.
+// the flow's stopping load, which is what it had on it, in that run, when the flow froze. Idle
+// guarantees are no load in that run, but there are no rates unless the link can carry them too, so
+// no handover is below what they need.
 part proofs/takeover
 
 import ./allocation { Allocation }
@@ -22,6 +22,13 @@ pub data Handover { flow: Size, capacity: Fraction, next_bottlenecks: List<Size>
 // Beyond `capacity`, the link isn't full and no rate changes. `links` take over the last flows that
 // it held back, and there are none if those flows are satisfied.
 pub data Takeover { capacity: Fraction, links: List<Size> }
+
+// The network with more capacity on `link` than its flows can fill, and the fair rates there.
+// `order` has the link's flows in the order that they stop.
+type UnlimitedRun { network: Network, link: Size, fair: Allocation, order: List<Size> }
+
+// The loads that a replay is asked for.
+type Threshold = at_least(Fraction) | above(Fraction)
 
 // No rates are fair at a capacity that fails this, so rules about fair rates can't rule one out.
 pub spec fn fits_guarantees(network: Network, link: Int, capacity: Ratio) -> Bool {
@@ -152,34 +159,63 @@ pub fn handovers(network: Network, link: Size, cutoff: Fraction) -> List<Handove
   claim if succeeds { lists_handovers_from(cutoff.value(), network, link, result) }
   claim if succeeds { is_takeover_point(network, link, last_capacity(result)) }
 
+  run = run_unlimited(network, link)
+  needed = loads.needed(network, network.links[link])
+
+  // The last flow to stop does so at the link's final load. Its handover gives the takeover, so
+  // it's wanted even if the cutoff is higher.
+  lowest_wanted = cutoff.lesser(run.fair.loads[link])
+  found = if needed.is_below(lowest_wanted) {
+    handovers_from(lowest_wanted, network, run)
+  } else {
+    every_handover(network, run, needed)
+  }
+
+  proof last_handover_is_takeover(cutoff.value(), network, link, found)
+  found
+}
+
+fn run_unlimited(network: Network, link: Size) -> UnlimitedRun {
+  require link < network.links.size
+  claim fails
+    == any at, other in network.links { at != link and loads.is_overloaded(network, other) }
+  claim if succeeds { result.link == link and result.is_of(network) }
+
   ample = network.with_capacity(link, never_full(network, network.links[link]))
   fair = allocation.allocate(ample)
-  needed = loads.needed(network, network.links[link])
-  floor = cutoff.lesser(fair.loads[link])
-  order = by_rising_level(ample.links[link], fair.levels)
-  late = replay_backward(ample, fair, link, order, floor, needed)
 
-  spec unlimited = Trial { network: ample, fair }
+  // No flow is above its demand, so the link isn't full.
   proof loads.load_rises_with_rates(
     ample.links[link].crossings,
     fair.rates,
     network.flows.map(flow => flow.demand),
   )
 
-  // No flow is above its demand, so the link isn't full.
-  prove is_unlimited(network, link, unlimited)
-  proof late_are_right(network, link, unlimited, order, cutoff.value(), floor.value(), late)
+  order = by_rising_level(ample.links[link], fair.levels)
+  UnlimitedRun { network: ample, link, fair, order }
+}
 
-  // The other flows are handed over below `floor`, or else all at `needed`.
-  if needed.is_below(floor) {
-    proof last_handover_is_takeover(cutoff.value(), network, link, late)
-    return late
-  }
+// Above what the guarantees need, each handover is at its flow's stopping load.
+fn handovers_from(lowest: Fraction, network: Network, run: UnlimitedRun) -> List<Handover> {
+  proved require run.is_of(network)
+  proved require loads.guaranteed_load(network, network.links[run.link]).below(lowest.value())
+  proved require lowest.value().at_most(run.fair.loads[run.link].value())
+  claim lists_handovers_from(lowest.value(), network, run.link, result)
 
-  rest = order[..order.size - late.size]
-  tied = tied_at(needed, fair, rest)
-  proof ties_come_first(network, link, fair, rest, cutoff.value(), tied, late)
-  proof last_handover_is_takeover(cutoff.value(), network, link, tied + late)
+  late = replay_backward(run, :at_least(lowest))
+  proof skipped_flows_are_early(network, run, lowest, late)
+  late
+}
+
+// The flows that stop before the link carries what its guarantees need all tie at that capacity.
+fn every_handover(network: Network, run: UnlimitedRun, needed: Fraction) -> List<Handover> {
+  proved require run.is_of(network)
+  proved require needed.value() == loads.guaranteed_load(network, network.links[run.link])
+  claim lists_handovers_from(ratio.zero(), network, run.link, result)
+
+  late = replay_backward(run, :above(needed))
+  tied = tied_at(needed, run.fair, run.order[..run.order.size - late.size])
+  proof skipped_flows_tie(network, run, needed, tied, late)
   tied + late
 }
 
@@ -194,29 +230,15 @@ fn tied_at(capacity: Fraction, fair: Allocation, flows: [Size]) -> List<Handover
   flows.sorted().map(flow => Handover { flow, capacity, next_bottlenecks: fair.bottlenecks[flow] })
 }
 
-// Replays the filling of one link backward from its end, and notes its load as each of its flows
-// stops, for as long as that is at least `floor` and above `needed`.
-fn replay_backward(
-  network: Network,
-  fair: Allocation,
-  link: Size,
-  order: [Size],
-  floor: Fraction,
-  needed: Fraction,
-) -> List<Handover> {
-  require link < network.links.size
-  proved require allocation.is_fair(network, fair)
-  proved require is_stopping_order(network.links[link], fair.levels, order)
-  spec trial = Trial { network, fair }
-  claim lists_stopping_loads(
-    result,
-    trial,
-    network.links[link],
-    order,
-    floor.value(),
-    needed.value(),
-  )
+// Replays the filling of the link backward from its end. Returns a handover at each flow's stopping
+// load, for as long as those meet the threshold.
+fn replay_backward(run: UnlimitedRun, threshold: Threshold) -> List<Handover> {
+  proved require run.link < run.network.links.size and allocation.is_fair(run.network, run.fair)
+  proved require is_stopping_order(run.network.links[run.link], run.fair.levels, run.order)
+  spec trial = run.trial()
+  claim lists_stopping_loads(result, trial, run.network.links[run.link], run.order, threshold)
 
+  UnlimitedRun { network, link, fair, order } = run
   upgraded = network.links[link]
   speeds = speeds_on(network, upgraded)
   var found = List<Handover>(), load = fair.loads[link], rising = Fraction.zero()
@@ -225,10 +247,11 @@ fn replay_backward(
     invariant load.value() == load_after(trial, upgraded, order, at)
     invariant rising.value() == speed_without(network, upgraded, order[..at])
     invariant found.size == order.size - at and every i, handover in found {
-      is_at_stopping_load(handover, trial, upgraded, order[order.size - 1 - i], needed.value())
+      is_at_stopping_load(handover, trial, upgraded, order[order.size - 1 - i])
+        and threshold.admits(handover.capacity.value())
     }
 
-    if load.is_below(floor) or not needed.is_below(load) { break }
+    if not threshold.is_met_by(load) { break }
     found.push(Handover { flow, capacity: load, next_bottlenecks: fair.bottlenecks[flow] })
 
     earlier = if at == 0 { Fraction.zero() } else { fair.levels[order[at - 1]] }
@@ -246,6 +269,15 @@ fn replay_backward(
 
   found.reverse()
   found
+}
+
+fn Threshold.is_met_by(self, load: Fraction) -> Bool {
+  claim result == @admits(load.value())
+
+  match self {
+    :at_least(bound) => not load.is_below(bound)
+    :above(bound) => bound.is_below(load)
+  }
 }
 
 // Returns, for each flow, how fast it adds to the link's load as the level rises.

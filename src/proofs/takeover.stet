@@ -7,6 +7,13 @@ spec fn is_unlimited(network: Network, link: Int, trial: Trial) -> Bool {
     and loads.load(network.links[link].crossings, trial.fair.rates).below(trial.capacity(link))
 }
 
+spec fn UnlimitedRun.trial(self) -> Trial { Trial { network: @network, fair: @fair } }
+
+spec fn UnlimitedRun.is_of(self, network: Network) -> Bool {
+  is_unlimited(network, @link, @trial())
+    and is_stopping_order(network.links[@link], @fair.levels, @order)
+}
+
 // The load that the unlimited link has as the flow stops.
 spec fn stopping_load(unlimited: Trial, link: Link, flow: Size) -> Ratio {
   unlimited.load_by(link, unlimited.level(flow))
@@ -184,37 +191,36 @@ proof fn last_handover_is_takeover(cutoff: Ratio, network: Network, link: Int, a
   }
 }
 
-// The handover is at this flow's stopping load, which is above `needed`.
-spec fn is_at_stopping_load(
-  handover: Handover,
-  trial: Trial,
-  link: Link,
-  flow: Size,
-  needed: Ratio,
-) -> Bool {
+spec fn Threshold.admits(self, load: Ratio) -> Bool {
+  match self {
+    :at_least(bound) => bound.value().at_most(load)
+    :above(bound) => bound.value().below(load)
+  }
+}
+
+spec fn is_at_stopping_load(handover: Handover, trial: Trial, link: Link, flow: Size) -> Bool {
   handover.flow == flow
     and handover.capacity.value() == stopping_load(trial, link, flow)
-    and needed.below(handover.capacity.value())
     and trial.fair.bottlenecks.get(flow) == handover.next_bottlenecks
 }
 
-// These are at the stopping loads of the last flows in the order, back to one that is below `floor`
-// or that isn't above `needed`.
+// These are at the stopping loads of the last flows in the order, back to the first one that the
+// threshold doesn't admit.
 spec fn lists_stopping_loads(
   late: [Handover],
   trial: Trial,
   link: Link,
   order: [Size],
-  floor: Ratio,
-  needed: Ratio,
+  threshold: Threshold,
 ) -> Bool {
   skipped = order.size - late.size
   if skipped < 0 { return false }
 
-  next = load_after(trial, link, order, skipped)
-  (skipped == 0 or next.below(floor) or next.at_most(needed)) and every i, handover in late {
-    is_at_stopping_load(handover, trial, link, order[skipped + i], needed)
-  }
+  (skipped == 0 or not threshold.admits(load_after(trial, link, order, skipped)))
+    and every i, handover in late {
+      is_at_stopping_load(handover, trial, link, order[skipped + i])
+        and threshold.admits(handover.capacity.value())
+    }
 }
 
 spec fn lists_ties(all: [Handover], capacity: Ratio, fair: Allocation, flows: [Size]) -> Bool {
@@ -248,36 +254,28 @@ spec fn lists_handovers_except(
     }
 }
 
-// Stopping loads rise with the order, so none that was skipped is above the last of those.
+// Stopping loads rise with the order, so the threshold admits none of those that were skipped.
 proof fn late_are_right(
   network: Network,
-  link: Size,
-  unlimited: Trial,
-  order: [Size],
-  cutoff: Ratio,
-  floor: Ratio,
+  run: UnlimitedRun,
+  threshold: Threshold,
   late: [Handover],
 ) {
-  require is_unlimited(network, link, unlimited)
+  require run.is_of(network)
 
+  (link, order, unlimited) = (run.link, run.order, run.trial())
   upgraded = network.links[link]
-  needed = loads.guaranteed_load(network, upgraded)
 
-  require is_stopping_order(upgraded, unlimited.fair.levels, order)
-  require lists_stopping_loads(late, unlimited, upgraded, order, floor, needed)
-  require floor.at_most(cutoff), floor.at_most(unlimited.fair.loads[link].value())
+  require lists_stopping_loads(late, unlimited, upgraded, order, threshold)
+  require not threshold.admits(loads.guaranteed_load(network, upgraded))
 
   skipped = order.size - late.size
   rest = order[..skipped]
-  claim if needed.below(floor) {
-    lists_handovers_from(cutoff, network, link, late)
-  } else {
-    lists_handovers_except(rest, network, link, late) and every flow in rest {
-      hands_over(network, link, flow, needed, unlimited.fair.bottlenecks[flow])
-    }
+  claim lists_handovers_except(rest, network, link, late)
+  claim every flow in rest {
+    not threshold.admits(point_for(network, upgraded, unlimited, flow))
   }
 
-  filling_ends(unlimited, link, order)
   prove every j in 0..late.size {
     every i in 0..j {
       late[i].capacity.value().below(late[j].capacity.value())
@@ -304,46 +302,71 @@ proof fn late_are_right(
   }
 
   prove every i in skipped..order.size { late[i - skipped].flow == order[i] }
-  prove lists_handovers_except(rest, network, link, late)
   prove every flow in rest {
-    if needed.below(floor) {
-      is_early(network, link, flow, cutoff, last_capacity(late))
-    } else {
-      hands_over(network, link, flow, needed, unlimited.fair.bottlenecks[flow])
-    }
+    not threshold.admits(stopping_load(unlimited, upgraded, flow))
   } by {
-    // Its handover is at `point`, and its stopping load is at most the one where the replay ended.
-    point_is_right(network, link, unlimited, flow)
     (low, high) = (unlimited.level(flow), unlimited.level(order[skipped - 1]))
     trials.load_by_rises(unlimited, upgraded, low, high)
-    point = point_for(network, upgraded, unlimited, flow)
-    prove if needed.below(floor) {
-      point.below(floor) and floor.at_most(last_capacity(late))
-    } else {
-      point == needed
-    }
   }
 }
 
-proof fn ties_come_first(
+proof fn skipped_flows_are_early(
   network: Network,
-  link: Size,
-  fair: Allocation,
-  rest: [Size],
-  cutoff: Ratio,
+  run: UnlimitedRun,
+  lowest: Fraction,
+  late: [Handover],
+) {
+  require run.is_of(network)
+
+  (link, unlimited) = (run.link, run.trial())
+  upgraded = network.links[link]
+
+  require loads.guaranteed_load(network, upgraded).below(lowest.value())
+  require lowest.value().at_most(run.fair.loads[link].value())
+  require lists_stopping_loads(late, unlimited, upgraded, run.order, :at_least(lowest))
+
+  claim lists_handovers_from(lowest.value(), network, link, late)
+
+  late_are_right(network, run, :at_least(lowest), late)
+  filling_ends(unlimited, link, run.order)
+  prove every flow in run.order[..run.order.size - late.size] {
+    is_early(network, link, flow, lowest.value(), last_capacity(late))
+  } by {
+    point_is_right(network, link, unlimited, flow)
+    prove point_for(network, upgraded, unlimited, flow).below(lowest.value())
+    prove lowest.value().at_most(last_capacity(late))
+  }
+}
+
+proof fn skipped_flows_tie(
+  network: Network,
+  run: UnlimitedRun,
+  needed: Fraction,
   tied: [Handover],
   late: [Handover],
 ) {
-  require link < network.links.size, lists_handovers_except(rest, network, link, late)
+  require run.is_of(network)
 
-  needed = loads.guaranteed_load(network, network.links[link])
+  (link, unlimited) = (run.link, run.trial())
+  upgraded = network.links[link]
 
-  require lists_ties(tied, needed, fair, rest)
-  require every flow in rest {
-    flow < fair.bottlenecks.size and hands_over(network, link, flow, needed, fair.bottlenecks[flow])
+  require needed.value() == loads.guaranteed_load(network, upgraded)
+  require lists_stopping_loads(late, unlimited, upgraded, run.order, :above(needed))
+
+  rest = run.order[..run.order.size - late.size]
+
+  require lists_ties(tied, needed.value(), run.fair, rest)
+
+  claim lists_handovers_from(ratio.zero(), network, link, tied + late)
+
+  late_are_right(network, run, :above(needed), late)
+  prove every flow in rest {
+    flow < run.fair.bottlenecks.size
+      and hands_over(network, link, flow, needed.value(), run.fair.bottlenecks[flow])
+  } by {
+    point_is_right(network, link, unlimited, flow)
+    prove point_for(network, upgraded, unlimited, flow) == needed.value()
   }
-
-  claim lists_handovers_from(cutoff, network, link, tied + late)
 }
 
 // The rest shows that the running sums in `replay_backward` follow the unlimited link's load.
