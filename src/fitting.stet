@@ -1,11 +1,10 @@
-// Whole steps near the fair rates, for when the nearest ones would break a rule. Guarantees and
-// first steps are set aside. Flows are rounded down until every link fits, and then take back what
-// room is left. The policing module checks the result.
+// Whole steps near the fair rates, for when the nearest ones aren't safe. Guarantees and first
+// steps are set aside. Flows are rounded down until every link fits, and then take back what room
+// is left. The policing module checks the result.
 import big { Nat }
 import ./fraction { Fraction, Positive }
 import ./loads
 import ./network { Network }
-import ./policing { Settings }
 import ./steps
 
 // All that one flow's paths put on a link, as a part of its rate.
@@ -18,17 +17,18 @@ type Fitting {
   rooms: List<Fraction>,  // for each link, the capacity that is left
 }
 
-// Returns each flow's steps. `least` has those that cover its guarantee, which have to fit on every
-// link.
-pub fn counts(network: Network, fair: [Fraction], step: Positive, least: [Nat]) -> List<Nat> {
+// Returns each flow's steps. `guaranteed` has those that cover its guarantee, which have to fit on
+// every link.
+pub fn counts(network: Network, fair: [Fraction], step: Positive, guaranteed: [Nat]) -> List<Nat> {
   rounded_down =
-    List.filled_by(fair.size, flow => larger(least[flow], steps.within(fair[flow], step)))
-  closest = List.filled_by(fair.size, flow => larger(least[flow], steps.nearest(fair[flow], step)))
+    List.filled_by(fair.size, flow => larger(guaranteed[flow], steps.within(fair[flow], step)))
+  closest =
+    List.filled_by(fair.size, flow => larger(guaranteed[flow], steps.nearest(fair[flow], step)))
   exact = fair.map(rate => rate.over(step))
 
   // A flow that has earned a whole step gets one, if it fits, before any other gets more than its
   // guarantee or its own first step.
-  var reserved = Fitting.new(network, step, least)
+  var reserved = Fitting.new(network, step, guaranteed)
   reserved.raise_toward(rounded_down.map(count => smaller(count, Nat.from_u64(1))), exact)
 
   scaled = scaled_to_fit(network, step, reserved.counts, rounded_down)
@@ -39,9 +39,10 @@ pub fn counts(network: Network, fair: [Fraction], step: Positive, least: [Nat]) 
 }
 
 // Guarantees that were rounded up may overload a link, even with all its other flows rounded down.
-// Then its flows all keep the same share of the steps that they want above their `least`.
-fn scaled_to_fit(network: Network, step: Positive, least: [Nat], wanted: [Nat]) -> List<Nat> {
-  (low, high) = (least.map(Fraction.from_nat), wanted.map(Fraction.from_nat))
+// Then its flows all keep the same share of the steps that they want above those `reserved` for
+// them, which are their guarantees and first steps.
+fn scaled_to_fit(network: Network, step: Positive, reserved: [Nat], wanted: [Nat]) -> List<Nat> {
+  (low, high) = (reserved.map(Fraction.from_nat), wanted.map(Fraction.from_nat))
   var shares = List.filled(wanted.size, Fraction.whole(1))
   for link in network.links {
     (capacity, load) = (link.capacity.over(step), loads.carried(link, high))
@@ -56,7 +57,7 @@ fn scaled_to_fit(network: Network, step: Positive, least: [Nat], wanted: [Nat]) 
 
   List.filled_by(
     wanted.size,
-    flow => least[flow].add(surplus(high[flow], low[flow]).times(shares[flow]).floor()),
+    flow => reserved[flow].add(surplus(high[flow], low[flow]).times(shares[flow]).floor()),
   )
 }
 

@@ -8,8 +8,8 @@ fn fitted(links: Str, flows: [Str], step_text: Str = "1") -> Text {
 
   network = parser.parse(text)
   step = Fraction.read(step_text) else panic("a test's number is valid")
-  least = network.starting_rates().map(start => steps.covering(start, step))
-  counts(network, allocation.allocate(network).rates, step, least).map(n => "{n}").join(" ")
+  guaranteed = network.starting_rates().map(start => steps.covering(start, step))
+  counts(network, allocation.allocate(network).rates, step, guaranteed).map(n => "{n}").join(" ")
 }
 
 test "the flow furthest below its fair rate gets a link's last step, or the first of a tie" {
@@ -73,6 +73,7 @@ test "a flow may have to give up more steps than could be counted one at a time"
       path {sliver} a
       path 0.{"9".repeat(30)} b
     """)
-  least = [Nat.from_u64(1), Nat.zero()]
-  expect counts(network, allocation.allocate(network).rates, Fraction.whole(1), least) == least
+  guaranteed = [Nat.from_u64(1), Nat.zero()]
+  expect counts(network, allocation.allocate(network).rates, Fraction.whole(1), guaranteed)
+    == guaranteed
 }

@@ -253,7 +253,7 @@ pub fn in_steps(counts: [Int], step: Number) -> List<Number> {
 fn Number.steps_rounded_up(self, step: Number) -> Int { -number(0).minus(self).over(step).floor() }
 
 // For each flow, the fewest steps that cover its guarantee.
-pub fn Plan.least_steps(self, step: Number) -> List<Int> {
+pub fn Plan.guaranteed_steps(self, step: Number) -> List<Int> {
   @flows.map(flow => flow.start().steps_rounded_up(step))
 }
 
@@ -269,7 +269,7 @@ pub fn Plan.allows(self, counts: [Int], step: Number) -> Bool {
 
 // The rounded-up guarantees, and then one step for each flow at 0 that has earned it, if it fits.
 fn Plan.reserved_steps(self, fair: [Number], step: Number) -> List<Int> {
-  var counts = @least_steps(step), order = List.filled_by(fair.size, flow => flow)
+  var counts = @guaranteed_steps(step), order = List.filled_by(fair.size, flow => flow)
   order.sort_with((a, b) => fair[b].is_below(fair[a]))
   for flow in order {
     if counts[flow] > 0 or fair[flow].is_below(step) { continue }
@@ -280,21 +280,21 @@ fn Plan.reserved_steps(self, fair: [Number], step: Number) -> List<Int> {
   counts
 }
 
-// Follows NOTES.md, one step at a time. The least steps have to be allowed.
+// Follows NOTES.md, one step at a time. The guaranteed steps have to be allowed.
 pub fn Plan.policer_steps(self, fair: [Number], step: Number) -> List<Int> {
   nearest = fair.map(rate => rate.nearest_steps(step))
   if @allows(nearest, step) { return nearest }
 
-  (flows, least) = (List.filled_by(fair.size, flow => flow), @reserved_steps(fair, step))
-  down = flows.map(flow => max(least[flow], fair[flow].over(step).floor()))
+  (flows, reserved) = (List.filled_by(fair.size, flow => flow), @reserved_steps(fair, step))
+  down = flows.map(flow => max(reserved[flow], fair[flow].over(step).floor()))
   var counts = copy down
   for link, capacity in @capacities {
-    (load, needed) = (@load(link, in_steps(down, step)), @load(link, in_steps(least, step)))
+    (load, needed) = (@load(link, in_steps(down, step)), @load(link, in_steps(reserved, step)))
     if not capacity.is_below(load) { continue }
     share = capacity.minus(needed).over(load.minus(needed))
     for flow in @flows_on(link) {
-      kept = number(down[flow] - least[flow]).times(share).floor()
-      counts[flow] = min(counts[flow], least[flow] + kept)
+      kept = number(down[flow] - reserved[flow]).times(share).floor()
+      counts[flow] = min(counts[flow], reserved[flow] + kept)
     }
   }
 
@@ -379,7 +379,7 @@ pub fn random_crowd(seed: u64) -> Plan {
     })
   }
 
-  lowest = in_steps(plan.least_steps(number(1)), number(1))
+  lowest = in_steps(plan.guaranteed_steps(number(1)), number(1))
   plan.capacities = plan.links().map(link => plan.load(link, lowest).plus(number(rng.below(90), 3)))
   plan
 }

@@ -103,8 +103,8 @@ fn survey_row(plan: Plan, before: Answer, name: Str, down: [Int]) -> SurveyRow {
 pub fn policers(plan: Plan, step: Number) -> CommandResult {
   if plan.flows.is_empty() or not plan.overloaded_links().is_empty() { return rates(plan) }
 
-  least = plan.least_steps(step)
-  if not plan.allows(least, step) { return too_coarse(plan, model.in_steps(least, step)) }
+  guaranteed = plan.guaranteed_steps(step)
+  if not plan.allows(guaranteed, step) { return too_coarse(plan, model.in_steps(guaranteed, step)) }
 
   fair = plan.solve().rates
   counts = plan.policer_steps(fair, step)

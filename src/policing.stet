@@ -86,7 +86,7 @@ pub fn settings(network: Network, fair: Allocation, step: Positive) -> Settings 
   }
 
   nearest = settings_for(network, step, fair.rates.map(rate => steps.nearest(rate, step)))
-  if keep_the_rules(network, step, nearest) { return nearest }
+  if passes_safety_check(network, step, nearest) { return nearest }
 
   prove every other: Settings {
     if are_nearest(other, fair, step) { not are_safe(network, step, other) }
@@ -95,7 +95,7 @@ pub fn settings(network: Network, fair: Allocation, step: Positive) -> Settings 
   }
 
   lowest = lowest_settings(network, step)
-  if not keep_the_rules(network, step, lowest) {
+  if not passes_safety_check(network, step, lowest) {
     prove every other: Settings { not are_safe(network, step, other) } by {
       lowest_are_safest(network, step, lowest, other)
     }
@@ -105,7 +105,7 @@ pub fn settings(network: Network, fair: Allocation, step: Positive) -> Settings 
   }
 
   fitted = settings_for(network, step, fitting.counts(network, fair.rates, step, lowest.counts))
-  if not keep_the_rules(network, step, fitted) { panic("fitting keeps the rules") }
+  if not passes_safety_check(network, step, fitted) { panic("fitted settings are safe") }
   fitted
 }
 
@@ -139,7 +139,7 @@ fn lowest_settings(network: Network, step: Positive) -> Settings {
   settings_for(network, step, network.flows.map(flow => steps.covering(flow.starting_rate(), step)))
 }
 
-fn keep_the_rules(network: Network, step: Fraction, settings: Settings) -> Bool {
+fn passes_safety_check(network: Network, step: Fraction, settings: Settings) -> Bool {
   claim if add_up(network, step, settings) { result == are_safe(network, step, settings) }
 
   for at, link in network.links {

@@ -34,7 +34,7 @@ test "the check refuses a step more than a demand rounded up" {
   (network, step) = (parser.parse("link a 9\nflow x demand {demand}\npath 1 a"), Fraction.whole(1))
   for count in 0..5 {
     proposed = settings_for(network, step, [Nat.from_u64(u64(count))])
-    expect keep_the_rules(network, step, proposed) == (count <= most)
+    expect passes_safety_check(network, step, proposed) == (count <= most)
   }
 }
 
@@ -58,7 +58,7 @@ fn expect_nobody_shut_out(plan: Plan) {
   for flow, count in counts {
     if count > 0 or fair[flow].is_below(one) { continue }
 
-    var kept = plan.least_steps(one)
+    var kept = plan.guaranteed_steps(one)
     for other, rate in fair {
       is_ahead = fair[flow].is_below(rate) or (rate == fair[flow] and other < flow)
       if is_ahead and counts[other] > 0 { kept[other] = max(kept[other], 1) }

@@ -212,7 +212,8 @@ pub proof fn settings_overfill_no_link(
   traffic.load_is_what_paths_send(network, link, settings.rates)
 }
 
-pub proof fn settings_cut_no_guarantee(
+// The idle part of a guarantee may still be cut, which is what `policing.cuts_guarantee` asks.
+pub proof fn settings_cover_minimum_or_demand(
   network: Network,
   step: Fraction,
   settings: Settings,
