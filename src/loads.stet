@@ -38,6 +38,13 @@ pub fn carried(link: Link, rates: [Fraction]) -> Fraction {
   sum.total()
 }
 
+pub fn on_each_link(network: Network, rates: [Fraction]) -> List<Fraction> {
+  claim result.size == network.links.size
+  claim every at, link in network.links { result[at].value() == load(link.crossings, rates) }
+
+  network.links.map(link => carried(link, rates))
+}
+
 pub data Overload { link: Size, guaranteed: Fraction }
 
 pub spec fn guaranteed_load(network: Network, link: Link) -> Ratio {
@@ -69,10 +76,23 @@ pub spec fn lists_overloads(network: Network, overloads: [Overload]) -> Bool {
 pub fn find_overloads(network: Network) -> List<Overload> {
   claim lists_overloads(network, result)
 
-  minimums = network.minimums()
+  overloads_given(network, on_each_link(network, network.minimums()))
+}
+
+// `needs` has what the guarantees put on each link. Returns the links that can't carry that.
+pub fn overloads_given(network: Network, needs: [Fraction]) -> List<Overload> {
+  require needs.size == network.links.size
+  claim every at, link in network.links {
+    link.capacity.value().below(needs[at].value()) == result.any(overload => overload.link == at)
+  }
+
+  claim every overload in result {
+    overload.link < needs.size and overload.guaranteed.value() == needs[overload.link].value()
+  }
+
   var overloads = List<Overload>()
   for at, link in network.links {
-    guaranteed = carried(link, minimums)
+    guaranteed = needs[at]
     if link.capacity.is_below(guaranteed) { overloads.push(Overload { link: at, guaranteed }) }
   }
 

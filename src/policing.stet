@@ -101,7 +101,7 @@ pub fn settings(network: Network, fair: Allocation, step: Positive) -> Settings 
     }
 
     proof lowest_keep_to_demands(network, step, lowest)
-    fail obstacles(network, lowest)
+    fail TooCoarse { links: loads.overloads_given(network, lowest.loads) }
   }
 
   fitted = settings_for(network, step, fitting.counts(network, fair.rates, step, lowest.counts))
@@ -130,7 +130,7 @@ fn settings_for(network: Network, step: Fraction, take counts: List<Nat>) -> Set
   claim add_up(network, step, result) and identical(result.counts, counts)
 
   rates = counts.map(count => steps.amount(count, step))
-  Settings { loads: network.links.map(link => loads.carried(link, rates)), counts, rates }
+  Settings { loads: loads.on_each_link(network, rates), counts, rates }
 }
 
 fn lowest_settings(network: Network, step: Positive) -> Settings {
@@ -154,16 +154,6 @@ fn passes_safety_check(network: Network, step: Fraction, settings: Settings) -> 
   }
 
   true
-}
-
-fn obstacles(network: Network, lowest: Settings) -> TooCoarse {
-  var found = TooCoarse { links: [] }
-  for at, link in network.links {
-    guaranteed = lowest.loads[at]
-    if link.capacity.is_below(guaranteed) { found.links.push(Overload { link: at, guaranteed }) }
-  }
-
-  found
 }
 
 proof fn nearest_are_alike(
