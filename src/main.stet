@@ -134,11 +134,12 @@ fn policer_report(file: cli.FileOrDash, given_step: Fraction) -> Report {
     fail Failure { exit_code: overloaded, messages: report.too_coarse(network, e) }
   }
 
+  departures = policing.departures(fair, step, settings)
   cuts = report.cut_guarantees(network, settings)
   Report {
     text: report.policers(network, fair, settings),
     exit_code: if cuts.is_empty() { 0 } else { guarantee_lost },
-    warnings: report.departures(network, fair, step, settings) + cuts,
+    warnings: report.departures(network, settings, departures) + cuts,
   }
 }
 

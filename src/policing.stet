@@ -20,6 +20,11 @@ pub data Settings {
 // These links can't carry the guarantees once they're rounded up.
 pub data TooCoarse { links: List<Overload> }
 
+// A flow whose steps aren't the `nearest` to its fair rate.
+pub data Departure { flow: Size, nearest: Nat, reason: Reason }
+
+pub type Reason = keeps_guarantee | fits_links
+
 // The rates are just what the steps are worth, and the loads are just what the rates give.
 pub spec fn add_up(network: Network, step: Fraction, settings: Settings) -> Bool {
   Settings { counts, rates, .. } = settings
@@ -107,6 +112,21 @@ pub fn settings(network: Network, fair: Allocation, step: Positive) -> Settings 
   fitted = settings_for(network, step, fitting.counts(network, fair.rates, step, lowest.counts))
   if not passes_safety_check(network, step, fitted) { panic("fitted settings are safe") }
   fitted
+}
+
+// Returns them in the file's order. Fitting gives a flow more than its nearest steps only for its
+// guarantee, and fewer only for its links, so the direction tells the reason.
+pub fn departures(fair: Allocation, step: Positive, settings: Settings) -> List<Departure> {
+  var found = List<Departure>()
+  for flow, count in settings.counts {
+    nearest = steps.nearest(fair.rates[flow], step)
+    if count == nearest { continue }
+
+    reason: Reason = if count.compare(nearest) > 0 { :keeps_guarantee } else { :fits_links }
+    found.push(Departure { flow, nearest, reason })
+  }
+
+  found
 }
 
 // The flows whose settings are below their minimums, in the file's order.

@@ -23,6 +23,15 @@ test "settings don't overload a link or cut a guarantee" {
     == "[1, 2] [1, 2] [3]"
 }
 
+test "a flow that is off its nearest step is found, with the reason" {
+  network = parser.parse(two_flows("3.4", "minimum 0.3 demand 9", "weight 99 demand 9"))
+  (fair, step) = (allocation.allocate(network), Fraction.whole(1))
+  expect departures(fair, step, settings(network, fair, step)) == [
+    Departure { flow: 0, nearest: Nat.zero(), reason: :keeps_guarantee },
+    Departure { flow: 1, nearest: Nat.from_u64(3), reason: :fits_links },
+  ]
+}
+
 test "a setting may be its demand rounded up" {
   first =
     each("demand 1.5", "minimum 1.2 demand 1.9", "minimum 5 demand 1.5", "minimum 5 demand 1.1")

@@ -2,12 +2,11 @@
 // where it doesn't widen the others.
 import unicode
 import ./allocation { Allocation, is_fair }
-import ./fraction { Fraction, Positive }
+import ./fraction { Fraction }
 import ./loads { Overload }
 import ./network { Network }
-import ./policing { Settings, TooCoarse }
+import ./policing { Departure, Settings, TooCoarse }
 import ./rerouting
-import ./steps
 import ./survey { Row }
 import ./upgrade { Study }
 
@@ -112,22 +111,16 @@ pub fn policers(network: Network, fair: Allocation, settings: Settings) -> Text 
 }
 
 // Returns a line for each flow whose setting isn't the nearest to its fair rate.
-pub fn departures(
-  network: Network,
-  fair: Allocation,
-  step: Positive,
-  settings: Settings,
-) -> List<Text> {
-  var lines = List<Text>()
-  for at, flow in network.flows {
-    (count, nearest) = (settings.counts[at], steps.nearest(fair.rates[at], step))
-    if count == nearest { continue }
+pub fn departures(network: Network, settings: Settings, found: [Departure]) -> List<Text> {
+  found.map(departure => {
+    Departure { flow, nearest, reason } = departure
+    why = match reason {
+      :keeps_guarantee => "to keep its guarantee"
+      :fits_links => "to fit its links"
+    }
 
-    reason = if count.compare(nearest) > 0 { "to keep its guarantee" } else { "to fit its links" }
-    lines.push("the steps for {flow.name} are {count} and not {nearest}, {reason}")
-  }
-
-  lines
+    "the steps for {network.flows[flow].name} are {settings.counts[flow]} and not {nearest}, {why}"
+  })
 }
 
 // Returns a line for each flow whose setting is below its minimum.
