@@ -1,4 +1,6 @@
-import ./model { Plan, Sketch }
+import ./model/arithmetic { number }
+import ./model/generators { Sketch, at_night, random_plan }
+import ./model/model { Plan }
 import ./parser { parse }
 
 const two_links = """
@@ -72,8 +74,8 @@ fn expect_as_in_model(plan: Plan) {
 
 test "small networks match the model" (sketch: Sketch) { expect_as_in_model(sketch.plan()) }
 
-test "busy networks match the model" { expect_as_in_model(model.random_plan(u64(each(0..200)))) }
+test "busy networks match the model" { expect_as_in_model(random_plan(u64(each(0..200)))) }
 
 test "busy networks with idle guarantees match the model" {
-  expect_as_in_model(model.random_plan(u64(each(0..100))).at_night(model.number(1)))
+  expect_as_in_model(at_night(random_plan(u64(each(0..100))), number(1)))
 }

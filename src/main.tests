@@ -1,7 +1,12 @@
 // These tests run the real main on a simulated machine.
 import server/scenarios { CommandResult, run_command, start_command }
-import ./model { Amount, LinkIndex, Number, Plan, Sketch, number }
-import ./model_output
+import ./model/arithmetic { Number, number, read_number }
+import ./model/generators {
+  Amount, LinkIndex, Sketch, at_night, with_twins, random_plan, random_mesh, random_crowd,
+  random_market,
+}
+import ./model/model { Plan }
+import ./model/model_output
 
 const backbone: [u8] = embed "../examples/backbone.net"
 const ring: [u8] = embed "../examples/ring.net"
@@ -1207,7 +1212,7 @@ test "all that is printed for a small network matches the model" (
 // A proposal at a handover's capacity is a tie, which random capacities would seldom hit.
 test "all that is printed for a busy network matches the model" with scenarios {
   set_time_limit(120s)
-  plan = model.random_plan(u64(each(0..30)))
+  plan = random_plan(u64(each(0..30)))
   today = plan.capacities[0]
   ties = model_output.handovers(plan, 0).map(handover => handover.capacity)
   with_tool(() => {
@@ -1221,7 +1226,7 @@ test "all that is printed for a busy network matches the model" with scenarios {
 // Raised handovers are only listed if today's capacity is below what the guarantees need.
 test "all that is printed for a network with idle guarantees matches the model" with scenarios {
   set_time_limit(120s)
-  plan = model.random_plan(u64(each(0..20))).at_night(number(each(1, 3), 3))
+  plan = at_night(random_plan(u64(each(0..20))), number(each(1, 3), 3))
   (today, needed) = (plan.capacities[0], plan.guaranteed(0))
   with_tool(() => {
     expect_as_in_model(plan, 0, needed)
@@ -1230,7 +1235,7 @@ test "all that is printed for a network with idle guarantees matches the model" 
 }
 
 test "all that is printed for a network full of ties matches the model" with scenarios {
-  plan = model.random_plan(u64(each(0..15))).with_twins()
+  plan = with_twins(random_plan(u64(each(0..15))))
   with_tool(() => expect_as_in_model(plan, 0, plan.capacities[0].times(number(2))))
 }
 
@@ -1248,7 +1253,7 @@ test "all that is printed for a failure in a small network matches the model" (
 
 test "all that is printed for a failure in a mesh matches the model" with scenarios {
   set_time_limit(120s)
-  plan = model.random_mesh(u64(each(0..80)))
+  plan = random_mesh(u64(each(0..80)))
   with_tool(() => {
     expect run_command("fail - l0", input: plan.file()) == model_output.outage(plan, [0])
     expect run_command("fail - g1 l2", input: plan.file())
@@ -1271,22 +1276,22 @@ test "the settings for a small network match the model" (sketch: Sketch) with sc
 
 test "the settings for a busy network match the model" with scenarios {
   set_time_limit(120s)
-  expect_settings_as_in_model(model.random_plan(u64(each(0..30))), [number(1, 3), number(2)])
+  expect_settings_as_in_model(random_plan(u64(each(0..30))), [number(1, 3), number(2)])
 }
 
 test "the settings for a mesh match the model" with scenarios {
   set_time_limit(120s)
-  expect_settings_as_in_model(model.random_mesh(u64(each(0..100))), [number(1, 3), number(1)])
+  expect_settings_as_in_model(random_mesh(u64(each(0..100))), [number(1, 3), number(1)])
 }
 
 test "the settings for a crowd of small guarantees match the model" with scenarios {
   set_time_limit(120s)
-  expect_settings_as_in_model(model.random_crowd(u64(each(0..40))), [number(1)])
+  expect_settings_as_in_model(random_crowd(u64(each(0..40))), [number(1)])
 }
 
 test "the settings for shops in such a crowd match the model" with scenarios {
   set_time_limit(120s)
-  expect_settings_as_in_model(model.random_market(u64(each(0..40))), [number(1)])
+  expect_settings_as_in_model(random_market(u64(each(0..40))), [number(1)])
 }
 
 test "a survey of a small network matches the model" (sketch: Sketch) with scenarios {
@@ -1298,7 +1303,7 @@ test "a survey of a small network matches the model" (sketch: Sketch) with scena
 
 test "a survey of a mesh matches the model" with scenarios {
   set_time_limit(120s)
-  plan = model.random_mesh(u64(each(0..80)))
+  plan = random_mesh(u64(each(0..80)))
   with_tool(() => {
     expect run_command("survey -", input: plan.file()) == model_output.survey(plan)
   })
@@ -1322,7 +1327,7 @@ fn row_from_failure(name: Str, printout: CommandResult, plan: Plan) -> Text {
   var drops = number(0)
   for line in lines.filter(line => line.contains("  loses  ") or line.contains("  cut off  ")) {
     exact = line.words().list().last_items(3)
-    drops = drops.plus(model.read_number(exact[0]).minus(model.read_number(exact[2])))
+    drops = drops.plus(read_number(exact[0]).minus(read_number(exact[2])))
   }
 
   counts = lines[2].words().list()
@@ -1331,7 +1336,7 @@ fn row_from_failure(name: Str, printout: CommandResult, plan: Plan) -> Text {
 
 test "each row of a survey agrees with fail for that name" with scenarios {
   set_time_limit(120s)
-  plan = model.random_mesh(u64(each(100..130)))
+  plan = random_mesh(u64(each(100..130)))
   with_tool(() => {
     surveyed = run_command("survey -", input: plan.file())
     rows = surveyed.stdout.lines()[1..]

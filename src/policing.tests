@@ -1,4 +1,6 @@
-import ./model { Plan, number }
+import ./model/arithmetic { number, read_number }
+import ./model/generators { random_crowd, random_market }
+import ./model/model { Plan }
 import ./parser
 
 fn in_steps_of_one(text: Str) -> Settings {
@@ -62,7 +64,7 @@ test "the idle part of a guarantee needs no steps" {
 // a flow with a better right to it. This knows nothing of how the steps are fitted.
 fn expect_nobody_shut_out(plan: Plan) {
   one = number(1)
-  counts = in_steps_of_one(plan.file()).counts.map(count => model.read_number("{count}").floor())
+  counts = in_steps_of_one(plan.file()).counts.map(count => read_number("{count}").floor())
   fair = plan.solve().rates
   for flow, count in counts {
     if count > 0 or fair[flow].is_below(one) { continue }
@@ -82,6 +84,6 @@ fn expect_nobody_shut_out(plan: Plan) {
 test "no flow is shut out while another has steps to spare" {
   set_time_limit(120s)
   seed = u64(each(0..100))
-  expect_nobody_shut_out(model.random_crowd(seed))
-  expect_nobody_shut_out(model.random_market(seed))
+  expect_nobody_shut_out(random_crowd(seed))
+  expect_nobody_shut_out(random_market(seed))
 }

@@ -1,4 +1,6 @@
-import ./model { LinkIndex, Plan, Sketch, number }
+import ./model/arithmetic { number, read_number }
+import ./model/generators { LinkIndex, Sketch, at_night, random_plan }
+import ./model/model { Plan }
 import ./parser { parse }
 
 fn describe(handover: Handover) -> Text {
@@ -79,7 +81,7 @@ fn expect_as_in_model(plan: Plan, link: Int) {
   hair = number(1, 1_000_000_000_000_000)
   expect found.map(handover => Int(handover.flow)).sorted() == plan.flows_on(link)
   for Handover { flow, capacity, next_bottlenecks } in found {
-    point = model.read_number("{capacity}")
+    point = read_number("{capacity}")
     expect plan.with_capacity(link, point).overloaded_links().is_empty()
     expect plan.with_capacity(link, point).solve().rates[flow] == unlimited.rates[flow]
 
@@ -91,7 +93,7 @@ fn expect_as_in_model(plan: Plan, link: Int) {
   }
 
   takeover = last_of(found) else return
-  point = model.read_number("{takeover.capacity}")
+  point = read_number("{takeover.capacity}")
   (load, needed) = (plan.load(link, unlimited.rates), plan.guaranteed(link))
   expect point == if load.is_below(needed) { needed } else { load }
   expect plan.with_capacity(link, point).solve().rates == unlimited.rates
@@ -101,8 +103,8 @@ test "small networks match the model" (sketch: Sketch, link: LinkIndex) {
   expect_as_in_model(sketch.plan(), link)
 }
 
-test "busy networks match the model" { expect_as_in_model(model.random_plan(u64(each(0..30))), 0) }
+test "busy networks match the model" { expect_as_in_model(random_plan(u64(each(0..30))), 0) }
 
 test "busy networks with idle guarantees match the model" {
-  expect_as_in_model(model.random_plan(u64(each(0..15))).at_night(number(3, 4)), 0)
+  expect_as_in_model(at_night(random_plan(u64(each(0..15))), number(3, 4)), 0)
 }

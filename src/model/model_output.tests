@@ -1,7 +1,8 @@
 // All that the command should print for a Plan, worked out from the model and README.md alone.
 import unicode
 import server/scenarios { CommandResult }
-import ./model { Answer, Number, Plan, number }
+import ./arithmetic { Number, number }
+import ./model { Answer, Plan }
 
 pub fn rates(plan: Plan) -> CommandResult {
   if plan.flows.is_empty() { return no_flow() }
