@@ -2,6 +2,7 @@ import ./model/arithmetic { number }
 import ./model/generators { Sketch, at_night, random_plan }
 import ./model/model { Plan }
 import ./parser { parse }
+import ./tests/samples { fractions_of }
 
 const two_links = """
   link a 4
@@ -14,29 +15,25 @@ const two_links = """
     path 1 b
   """
 
-fn numbers(text: Str) -> List<Fraction> {
-  text.words().map(word => Fraction.read(word) else panic("a test's number is valid"))
-}
-
 test "fair levels are accepted, and give rates, loads and bottlenecks" {
   expected = Allocation {
-    levels: numbers("2 2 7"),
-    rates: numbers("2 2 7"),
+    levels: fractions_of("2 2 7"),
+    rates: fractions_of("2 2 7"),
     bottlenecks: [[0], [0], []],
-    loads: numbers("4 9"),
+    loads: fractions_of("4 9"),
   }
 
-  expect accept(parse(two_links), numbers("2 2 7")) == expected
+  expect accept(parse(two_links), fractions_of("2 2 7")) == expected
   expect allocate(parse(two_links)) == expected
 }
 
 test "levels that break a rule are refused" {
   network = parse(two_links)
-  expect accept(network, numbers("2.001 2.001 7")) is none  // a is overfull
-  expect accept(network, numbers("2 2 8")) is none          // far is above its demand
-  expect accept(network, numbers("2 2 6.999")) is none      // far is short, and b isn't full
-  expect accept(network, numbers("1 3 7")) is none          // a is full, but unfairly shared
-  expect accept(network, numbers("2 2")) is none
+  expect accept(network, fractions_of("2.001 2.001 7")) is none  // a is overfull
+  expect accept(network, fractions_of("2 2 8")) is none          // far is above its demand
+  expect accept(network, fractions_of("2 2 6.999")) is none      // far is short, and b isn't full
+  expect accept(network, fractions_of("1 3 7")) is none          // a is full, but unfairly shared
+  expect accept(network, fractions_of("2 2")) is none
 }
 
 test "links that fill together are all named, once each" {
@@ -46,7 +43,7 @@ test "links that fill together are all named, once each" {
 
 test "a full link isn't the bottleneck of a flow that froze before it filled" {
   allocation = allocate(parse(two_links.replace("link b 10", "link b 8")))
-  expect allocation.loads == numbers("4 8")
+  expect allocation.loads == fractions_of("4 8")
   expect allocation.bottlenecks == [[0], [0], [1]]
 }
 

@@ -7,6 +7,7 @@ import ./model/generators {
 }
 import ./model/model { Plan }
 import ./model/model_output
+import ./tests/samples { small_network }
 
 const backbone: [u8] = embed "../examples/backbone.net"
 const ring: [u8] = embed "../examples/ring.net"
@@ -967,20 +968,15 @@ test "a setting isn't the nearest if that would break a rule, and its flow is na
   })
 }
 
-// Each flow is written as its name and its options, and has the one path over link a.
-fn on_one_link(capacity: Int, flows: [Str]) -> Text {
-  "link a {capacity}\n" + flows.map(flow => "flow {flow}\n  path 1 a\n").join("")
-}
-
 test "small customers keep their one step when guarantees are rounded up" with scenarios {
-  input = on_one_link(1152, [
-    "bulk weight 40 demand 5000",
-    "voice1 minimum 80 demand 200",
-    "voice2 minimum 80 demand 200",
-    "voice3 minimum 80 demand 200",
-    "voice4 minimum 80 demand 200",
-    "shop1 weight 4 demand 64",
-    "shop2 weight 4 demand 64",
+  input = small_network("a 1152", [
+    "bulk weight 40 demand 5000: a",
+    "voice1 minimum 80 demand 200: a",
+    "voice2 minimum 80 demand 200: a",
+    "voice3 minimum 80 demand 200: a",
+    "voice4 minimum 80 demand 200: a",
+    "shop1 weight 4 demand 64: a",
+    "shop2 weight 4 demand 64: a",
   ])
 
   stdout = """
@@ -1005,12 +1001,12 @@ test "small customers keep their one step when guarantees are rounded up" with s
 }
 
 test "a flow whose fair rate is below one step takes none from a larger flow" with scenarios {
-  input = on_one_link(4, [
-    "tiny1 demand 9",
-    "tiny2 demand 9",
-    "tiny3 demand 9",
-    "tiny4 demand 9",
-    "bulk weight 4 demand 9",
+  input = small_network("a 4", [
+    "tiny1 demand 9: a",
+    "tiny2 demand 9: a",
+    "tiny3 demand 9: a",
+    "tiny4 demand 9: a",
+    "bulk weight 4 demand 9: a",
   ])
 
   stdout = """
@@ -1039,7 +1035,11 @@ test "a flow whose fair rate is below one step takes none from a larger flow" wi
 
 test "a small flow with no minimum is set to 0 and isn't named, even on an empty link"
     with scenarios {
-  input = on_one_link(1000, ["kiosk demand 30", "alarm minimum 1 demand 30", "till demand 32"])
+  input = small_network("a 1000", [
+    "kiosk demand 30: a",
+    "alarm minimum 1 demand 30: a",
+    "till demand 32: a",
+  ])
   stdout = """
     flow   steps  setting  fair rate
     kiosk      0    0.000     30.000
@@ -1058,11 +1058,11 @@ test "a small flow with no minimum is set to 0 and isn't named, even on an empty
 }
 
 test "a setting may be a demand rounded up to a whole step" with scenarios {
-  input = on_one_link(1000, [
-    "web demand 60",
-    "bank minimum 128 demand 70",
-    "line minimum 100 demand 100",
-    "mail demand 70",
+  input = small_network("a 1000", [
+    "web demand 60: a",
+    "bank minimum 128 demand 70: a",
+    "line minimum 100 demand 100: a",
+    "mail demand 70: a",
   ])
 
   stdout = """
@@ -1084,14 +1084,14 @@ test "a setting may be a demand rounded up to a whole step" with scenarios {
 }
 
 test "a setting above its demand loads its link in full" with scenarios {
-  input = on_one_link(6, [
-    "alarm1 minimum 0.1 demand 0.1",
-    "alarm2 minimum 0.1 demand 0.1",
-    "alarm3 minimum 0.1 demand 0.1",
-    "alarm4 minimum 0.1 demand 0.1",
-    "x demand 9",
-    "y demand 9",
-    "z weight 2 demand 9",
+  input = small_network("a 6", [
+    "alarm1 minimum 0.1 demand 0.1: a",
+    "alarm2 minimum 0.1 demand 0.1: a",
+    "alarm3 minimum 0.1 demand 0.1: a",
+    "alarm4 minimum 0.1 demand 0.1: a",
+    "x demand 9: a",
+    "y demand 9: a",
+    "z weight 2 demand 9: a",
   ])
 
   stdout = """
@@ -1126,7 +1126,7 @@ test "a setting above its demand loads its link in full" with scenarios {
 
 test "a demand that is rounded up past its link's capacity is refused for that alone"
     with scenarios {
-  input = on_one_link(100, ["line minimum 70 demand 70"])
+  input = small_network("a 100", ["line minimum 70 demand 70: a"])
   stderr = "fairshare: in whole steps, guarantees overload a: they need 128, and it has 100\n"
   with_tool(() => {
     expect run_command("policers - 64", input: input) == CommandResult { exit_code: 1, stderr }
@@ -1134,10 +1134,10 @@ test "a demand that is rounded up past its link's capacity is refused for that a
 }
 
 test "a setting below its flow's minimum is named, and the exit code is 4" with scenarios {
-  input = on_one_link(1000, [
-    "bank minimum 512 demand 64",
-    "night minimum 2.5 demand 0",
-    "web demand 2000",
+  input = small_network("a 1000", [
+    "bank minimum 512 demand 64: a",
+    "night minimum 2.5 demand 0: a",
+    "web demand 2000: a",
   ])
 
   stdout = """
@@ -1165,7 +1165,8 @@ test "a setting below its flow's minimum is named, and the exit code is 4" with 
 }
 
 test "a demand that is raised to its minimum protects the whole guarantee" with scenarios {
-  input = on_one_link(1000, ["bank minimum 500 demand 500", "web weight 99 demand 2000"])
+  input =
+    small_network("a 1000", ["bank minimum 500 demand 500: a", "web weight 99 demand 2000: a"])
   with_tool(() => {
     outcome = run_command("policers - 64", input: input)
     expect outcome.exit_code == 0 and outcome.stdout.contains("bank      8  512.000")

@@ -1,6 +1,5 @@
 import ./network { Crossing }
-
-fn number(text: Str) -> Fraction { Fraction.read(text) else panic("a test's number is valid") }
+import ./tests/samples { fraction_of }
 
 fn complaint(text: Str) -> Text {
   _ = parse(text) catch e { return "{e.number}: {e.problem}" }
@@ -23,28 +22,31 @@ test "a network is read, whatever the order of its links and options" {
 
   video = Flow {
     name: "video",
-    weight: number("2"),
-    minimum: number("1/2"),
-    demand: number("8"),
+    weight: fraction_of("2"),
+    minimum: fraction_of("1/2"),
+    demand: fraction_of("8"),
     paths: [
-      Path { fraction: number("1/3"), links: [0, 1] },
-      Path { fraction: number("2/3"), links: [1] },
+      Path { fraction: fraction_of("1/3"), links: [0, 1] },
+      Path { fraction: fraction_of("2/3"), links: [1] },
     ],
   }
 
   mail = Flow {
     name: "mail",
-    weight: number("1"),
-    minimum: number("0"),
-    demand: number("1"),
-    paths: [Path { fraction: number("1"), links: [0] }, Path { fraction: number("0"), links: [1] }],
+    weight: fraction_of("1"),
+    minimum: fraction_of("0"),
+    demand: fraction_of("1"),
+    paths: [
+      Path { fraction: fraction_of("1"), links: [0] },
+      Path { fraction: fraction_of("0"), links: [1] },
+    ],
   }
 
-  third = Crossing { flow: 0, part: number("1/3") }
-  rest = Crossing { flow: 0, part: number("2/3") }
-  all_mail = Crossing { flow: 1, part: number("1") }
-  north = Link { name: "north", capacity: number("10"), crossings: [third, all_mail] }
-  core = Link { name: "core#1", capacity: number("3.5"), crossings: [third, rest] }
+  third = Crossing { flow: 0, part: fraction_of("1/3") }
+  rest = Crossing { flow: 0, part: fraction_of("2/3") }
+  all_mail = Crossing { flow: 1, part: fraction_of("1") }
+  north = Link { name: "north", capacity: fraction_of("10"), crossings: [third, all_mail] }
+  core = Link { name: "core#1", capacity: fraction_of("3.5"), crossings: [third, rest] }
   expect parse(text).links == [north, core]
   expect parse(text).flows[..] == [video, mail]
   expect parse("\u{feff}" + text.replace("\n", "\r\n")) == parse(text)
@@ -105,7 +107,7 @@ test "an empty file has no mistake on a line, so refusing it is left to main" {
 
 test "a demand may be below its minimum, and both are kept" {
   flow = parse("link a 1\nflow f minimum 2 demand 1\npath 1 a").flows[0]
-  expect flow.minimum == number("2") and flow.demand == number("1")
+  expect flow.minimum == fraction_of("2") and flow.demand == fraction_of("1")
 }
 
 test "a mistake in a link is reported with its line" {

@@ -2,6 +2,7 @@ import ./model/arithmetic { number, read_number }
 import ./model/generators { random_crowd, random_market }
 import ./model/model { Plan }
 import ./parser
+import ./tests/samples { small_network }
 
 fn in_steps_of_one(text: Str) -> Settings {
   network = parser.parse(text)
@@ -10,24 +11,23 @@ fn in_steps_of_one(text: Str) -> Settings {
 
 fn Settings.summary(self) -> Text { "{@counts} {@rates} {@loads}" }
 
-fn two_flows(capacity: Str, first: Str, second: Str) -> Text {
-  "link a {capacity}\nflow x {first}\npath 1 a\nflow y {second}\npath 1 a"
-}
-
 test "the nearest steps are used if they keep the rules" {
-  expect in_steps_of_one(two_flows("10", "demand 9", "weight 2 demand 9")).summary()
-    == "[3, 7] [3, 7] [10]"
+  input = small_network("a 10", ["x demand 9: a", "y weight 2 demand 9: a"])
+  expect in_steps_of_one(input).summary() == "[3, 7] [3, 7] [10]"
 }
 
 test "settings don't overload a link or cut a guarantee" {
-  expect in_steps_of_one(two_flows("7", "demand 9", "demand 9")).summary() == "[4, 3] [4, 3] [7]"
-  expect in_steps_of_one(two_flows("3.4", "minimum 0.3 demand 9", "weight 99 demand 9")).summary()
-    == "[1, 2] [1, 2] [3]"
+  tied = small_network("a 7", ["x demand 9: a", "y demand 9: a"])
+  expect in_steps_of_one(tied).summary() == "[4, 3] [4, 3] [7]"
+
+  guaranteed = small_network("a 3.4", ["x minimum 0.3 demand 9: a", "y weight 99 demand 9: a"])
+  expect in_steps_of_one(guaranteed).summary() == "[1, 2] [1, 2] [3]"
 }
 
 test "a flow that is off its nearest step is found, with the reason" {
-  network = parser.parse(two_flows("3.4", "minimum 0.3 demand 9", "weight 99 demand 9"))
-  (fair, step) = (allocation.allocate(network), Fraction.whole(1))
+  input = small_network("a 3.4", ["x minimum 0.3 demand 9: a", "y weight 99 demand 9: a"])
+  (network, step) = (parser.parse(input), Fraction.whole(1))
+  fair = allocation.allocate(network)
   expect departures(fair, step, settings(network, fair, step)) == [
     Departure { flow: 0, nearest: Nat.zero(), reason: :keeps_guarantee },
     Departure { flow: 1, nearest: Nat.from_u64(3), reason: :fits_links },
@@ -37,12 +37,14 @@ test "a flow that is off its nearest step is found, with the reason" {
 test "a setting may be its demand rounded up" {
   first =
     each("demand 1.5", "minimum 1.2 demand 1.9", "minimum 5 demand 1.5", "minimum 5 demand 1.1")
-  expect in_steps_of_one(two_flows("9", first, "demand 1")).summary() == "[2, 1] [2, 1] [3]"
+  input = small_network("a 9", ["x {first}: a", "y demand 1: a"])
+  expect in_steps_of_one(input).summary() == "[2, 1] [2, 1] [3]"
 }
 
 test "the check refuses a step more than a demand rounded up" {
   (demand, most) = each(("0", 0), ("1/10", 1), ("2", 2), ("2.5", 3))
-  (network, step) = (parser.parse("link a 9\nflow x demand {demand}\npath 1 a"), Fraction.whole(1))
+  network = parser.parse(small_network("a 9", ["x demand {demand}: a"]))
+  step = Fraction.whole(1)
   for count in 0..5 {
     proposed = settings_for(network, step, [Nat.from_u64(u64(count))])
     expect passes_safety_check(network, step, proposed) == (count <= most)
@@ -50,14 +52,13 @@ test "the check refuses a step more than a demand rounded up" {
 }
 
 test "a step is too coarse if the guarantees only fit before they're rounded up" {
-  expect in_steps_of_one(
-    two_flows("3", "minimum 1.5 demand 9", "minimum 1.5 demand 9")
-  ) fails TooCoarse { links: [Overload { link: 0, .. }] }
+  input = small_network("a 3", ["x minimum 1.5 demand 9: a", "y minimum 1.5 demand 9: a"])
+  expect in_steps_of_one(input) fails TooCoarse { links: [Overload { link: 0, .. }] }
 }
 
 test "the idle part of a guarantee needs no steps" {
-  expect in_steps_of_one(two_flows("3", "minimum 1.5 demand 0", "minimum 1.5 demand 9")).summary()
-    == "[0, 3] [0, 3] [3]"
+  input = small_network("a 3", ["x minimum 1.5 demand 0: a", "y minimum 1.5 demand 9: a"])
+  expect in_steps_of_one(input).summary() == "[0, 3] [0, 3] [3]"
 }
 
 // A flow that has earned a step is left at 0 only for the sake of guarantees, or of the one step of
