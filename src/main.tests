@@ -1,38 +1,26 @@
-// These tests run the real main on a simulated machine.
+// Runs the real main on a simulated machine.
 import server/scenarios { CommandResult, run_command, start_command }
 import ./model/arithmetic { Number, number, read_number }
 import ./model/generators {
-  Amount, LinkIndex, Sketch, at_night, with_twins, random_plan, random_mesh, random_crowd,
-  random_market,
+  Amount, LinkIndex, Sketch, at_night, random_crowd, random_market, random_mesh, random_plan,
+  with_twins,
 }
 import ./model/model { Plan }
 import ./model/model_output
-import ./tests/samples { small_network }
+import ./tests/samples { backbone, night, overloaded_network, ring, safe, small_network, sold }
 
-const backbone: [u8] = embed "../examples/backbone.net"
-const ring: [u8] = embed "../examples/ring.net"
-
-const overloaded_network = """
-  link a 3
-  link b 5
-  link c 1/2
-  flow f minimum 4 demand 9
-    path 2/3 a b
-    path 1/3 a c
-  """
-
-fn with_tool(scene: fn()) {
+pub fn with_tool(scene: fn()) {
   scenarios.run(main, autostart: false, () => {
     scenarios.write_file("backbone.net", backbone)
     scene()
   })
 }
 
-fn printed(lines: Str, exit_code: u8 = 0) -> CommandResult {
+pub fn printed(lines: Str, exit_code: u8 = 0) -> CommandResult {
   CommandResult { exit_code, stdout: "{lines}\n" }
 }
 
-fn refused(message: Str) -> CommandResult {
+pub fn refused(message: Str) -> CommandResult {
   CommandResult { exit_code: 2, stderr: "fairshare: {message}\n" }
 }
 
@@ -372,20 +360,6 @@ test "an upgrade that leaves overloads names them at their new capacities" with 
   })
 }
 
-const night = """
-  link west 10
-  link core 12
-  flow bank minimum 8 demand 2
-    path 1/2 west core
-    path 1/2 core
-  flow standby minimum 1 demand 0
-    path 1 west
-  flow video weight 2 minimum 1 demand 20
-    path 1 west core
-  flow backup demand 20
-    path 1 west
-  """
-
 test "a flow gets a demand that is below its minimum, and others share the rest" with scenarios {
   expected = """
     flow       rate  demand  bottleneck    exact rate
@@ -573,19 +547,6 @@ test "a failure names each lost guarantee, even an idle one, and exits with 4" w
   })
 }
 
-const safe = """
-  link a 10
-  link b 10
-  group alone b
-  link c 10
-  link idle 3
-  flow x minimum 2 demand 12
-    path 1/2 a
-    path 1/2 b
-  flow y demand 5
-    path 1 c
-  """
-
 test "a failure that changes no rate has no table of changes" with scenarios {
   expected = """
     Down: idle
@@ -603,24 +564,6 @@ test "a failure that changes no rate has no table of changes" with scenarios {
     expect run_command("fail - idle", input: safe) == printed(expected)
   })
 }
-
-const sold = """
-  group both a b
-  link a 10
-  link b 6
-  link c 5
-  link d 7
-  flow bank minimum 8 demand 2
-    path 1/2 a
-    path 1/2 b c
-  flow shop minimum 1/3 demand 1
-    path 1 a
-  flow web demand 9
-    path 1 c
-    path 0 d
-  flow tv minimum 1 demand 5
-    path 1 d
-  """
 
 test "a failure that overloads names those links, and then the lost guarantees" with scenarios {
   stderr = """
