@@ -2,6 +2,7 @@
 // where it doesn't widen the others.
 import unicode
 import ./allocation { Allocation, is_fair }
+import ./changes { Change, Effect }
 import ./fraction { Fraction }
 import ./loads { Overload }
 import ./network { Network }
@@ -48,7 +49,13 @@ pub fn proposal(network: Network, study: Study) -> Text {
   link = network.links[study.link]
   var sections: List<Text> = ["Capacity of {link.name}: {link.capacity} -> {study.capacity}\n"]
   match study.before {
-    :fair(before) => sections.push(changes(network, before, study.after, down: none))
+    :fair(before) => {
+      changed = changes.of_upgrade(before, study.after)
+      sections.push(change_summary(network, changed, [:gains, :loses]))
+      if not changed.is_empty() {
+        sections.push(change_table(network, before, study.after, changed))
+      }
+    }
     :overloaded(found) => {
       today = overloads(network, found).map(line => "Today, {line}.\n").join("")
       sections.push(today + "With the upgrade they fit, and the rates are:\n")
@@ -65,7 +72,10 @@ pub fn outage(network: Network, down: Set<Size>, before: Allocation, after: Allo
   proved require is_fair(network, before), rerouting.is_fair_after(network, down, after)
 
   var sections: List<Text> = ["Down: {names(network, down.keys().sorted())}\n"]
-  sections.push(changes(network, before, after, down))
+  changed = changes.of_failure(network, down, before, after)
+  sections.push(change_summary(network, changed, [:gains, :loses, :cut_off]))
+  if not changed.is_empty() { sections.push(change_table(network, before, after, changed)) }
+
   lost = lost_guarantees(network, down)
   if not lost.is_empty() { sections.push(lost.join("\n") + "\n") }
   sections.push(load_table(network, after.loads, down))
@@ -136,51 +146,55 @@ pub fn too_coarse(network: Network, found: TooCoarse) -> List<Text> {
   overloads(network, found.links).map(line => "in whole steps, {line}")
 }
 
-// Lists the flows that gain, those that lose, and then those that are cut off. An upgrade has no
-// links that are `down`, and doesn't count the flows that are cut off.
-fn changes(network: Network, before: Allocation, after: Allocation, down: Set<Size>?) -> Text {
-  var gains = List<List<Text>>(), losses = List<List<Text>>(), cuts = List<List<Text>>()
-  for at, flow in network.flows {
-    if down is some(links) and rerouting.is_cut_off(flow, links) {
-      cells = change_cells(network, at, before, after, "(no path)")
-      cuts.push([flow.name, "cut off", before.rates[at].decimal()] + cells)
-      continue
-    }
-
-    limit = bottleneck(network, after.bottlenecks[at])
-    match upgrade.effect(before.rates[at], after.rates[at]) {
-      :gains(amount) => gains.push(
-        [flow.name, "gains", amount.decimal()] + change_cells(network, at, before, after, limit)
-      )
-      :loses(amount) => losses.push(
-        [flow.name, "loses", amount.decimal()] + change_cells(network, at, before, after, limit)
-      )
-      :unchanged => {}
-    }
-  }
-
-  unchanged = network.flows.size - gains.size - losses.size - cuts.size
-  cut_off = if down is none { "" } else { "{cuts.size} cut off, " }
-  summary = "Flows: {gains.size} gaining, {losses.size} losing, {cut_off}{unchanged} unchanged\n"
-  if unchanged == network.flows.size { return summary }
-
-  heading: List<Text> = ["flow", "effect", "by", "before", "after", "bottleneck", "exact rate"]
-  rows = [heading] + gains + losses + cuts
-  summary + "\n" + unicode.format_table(rows, [:left, :left, :right, :right, :right])
+table word_in_summary(effect: Effect) -> Str {
+  :gains   => "gaining"
+  :loses   => "losing"
+  :cut_off => "cut off"
 }
 
-fn change_cells(
+table word_in_row(effect: Effect) -> Str {
+  :gains   => "gains"
+  :loses   => "loses"
+  :cut_off => "cut off"
+}
+
+fn change_summary(network: Network, changed: [Change], counted: [Effect]) -> Text {
+  counts = counted.map(effect => {
+    "{changed.count(change => change.effect == effect)} {word_in_summary(effect)}"
+  })
+
+  "Flows: {counts.join(", ")}, {network.flows.size - changed.size} unchanged\n"
+}
+
+// The exact amounts can be very long, so each is dropped as soon as its row is made.
+fn change_table(
   network: Network,
-  flow: Int,
   before: Allocation,
   after: Allocation,
-  limit: Str,
+  take changed: List<Change>,
+) -> Text {
+  var rows = List<List<Text>>()
+  rows.push(["flow", "effect", "by", "before", "after", "bottleneck", "exact rate"])
+  for change in take changed { rows.push(change_row(network, before, after, change)) }
+  unicode.format_table(rows, [:left, :left, :right, :right, :right])
+}
+
+fn change_row(
+  network: Network,
+  before: Allocation,
+  after: Allocation,
+  change: Change,
 ) -> List<Text> {
+  Change { flow, effect, amount } = change
   was = bottleneck(network, before.bottlenecks[flow])
+  now = if effect is :cut_off { "(no path)" } else { bottleneck(network, after.bottlenecks[flow]) }
   [
+    network.flows[flow].name,
+    word_in_row(effect),
+    amount.decimal(),
     before.rates[flow].decimal(),
     after.rates[flow].decimal(),
-    if was == limit { was } else { "{was} -> {limit}" },
+    if was == now { was } else { "{was} -> {now}" },
     "{before.rates[flow]} -> {after.rates[flow]}",
   ]
 }

@@ -20,8 +20,6 @@ pub data Study {
   takeover: Takeover?,
 }
 
-pub type Effect = gains(Fraction) | loses(Fraction) | unchanged
-
 // `all` has the right handovers from the lower capacity up, and the study's are taken from those.
 pub spec fn draws_on(study: Study, network: Network, all: [Handover]) -> Bool {
   link = network.links.get(study.link) else return false
@@ -84,18 +82,4 @@ pub fn study(network: Network, link: Size, capacity: Fraction) -> Study {
     handovers: handovers.filter(handover => lower.is_below(handover.capacity)),
     takeover: takeover.last_of(handovers),
   }
-}
-
-pub fn effect(before: Fraction, after: Fraction) -> Effect {
-  claim match result {
-    :gains(amount) => not amount.is_zero() and amount.value().plus(before.value()) == after.value()
-    :loses(amount) => not amount.is_zero() and amount.value().plus(after.value()) == before.value()
-    :unchanged => before.value() == after.value()
-  }
-
-  if after.minus(before) is some(gain) {
-    return if gain.is_zero() { :unchanged } else { :gains(gain) }
-  }
-
-  :loses(before.minus(after) else panic("one of two numbers is the larger"))
 }

@@ -39,9 +39,3 @@ test "a proposal that leaves a link overloaded fails" {
     fraction_of("2"),
   ) fails allocation.Overloaded { .. }
 }
-
-test "a flow gains, loses or is unchanged" {
-  expect effect(fraction_of("2"), fraction_of("5")) == :gains(fraction_of("3"))
-  expect effect(fraction_of("5"), fraction_of("2")) == :loses(fraction_of("3"))
-  expect effect(fraction_of("2"), fraction_of("2")) == :unchanged
-}
