@@ -34,31 +34,34 @@ const guarantee_lost: u8 = 4
 
 type Report { text: Text, exit_code: u8 = 0, warnings: List<Text> = [] }
 
-type Failure { exit_code: u8, messages: List<Text> }
+type CommandError { exit_code: u8, messages: List<Text> }
 
-fn failure(exit_code: u8, take message: Text) -> Failure {
-  Failure { exit_code, messages: [message] }
+fn command_error(exit_code: u8, take message: Text) -> CommandError {
+  CommandError { exit_code, messages: [message] }
 }
 
-fn overload_failure(network: Network, found: Overloaded) -> Failure {
-  Failure { exit_code: overloaded, messages: report.overloads(network, found.links) }
+fn overload_error(network: Network, found: Overloaded) -> CommandError {
+  CommandError { exit_code: overloaded, messages: report.overloads(network, found.links) }
 }
 
 fn read_network(file: cli.FileOrDash) -> Network {
   claim if succeeds { not result.flows.is_empty() }
 
-  bytes = io.reader_or_stdin(file.path()).read_all() catch e { fail failure(bad_input, "{e}") }
+  bytes = io.reader_or_stdin(file.path()).read_all() catch e {
+    fail command_error(bad_input, "{e}")
+  }
+
   network = parser.parse(parser.decode(bytes)) catch e {
-    fail failure(bad_input, "line {e.number}: {e.problem}")
+    fail command_error(bad_input, "line {e.number}: {e.problem}")
   }
 
   // An export that dies early leaves such a file, which mustn't pass for a healthy network.
-  if network.flows.is_empty() { fail failure(bad_input, "the file declares no flow") }
+  if network.flows.is_empty() { fail command_error(bad_input, "the file declares no flow") }
   network
 }
 
 fn fair_rates(network: Network) -> Allocation {
-  allocation.allocate(network) catch e { fail overload_failure(network, e) }
+  allocation.allocate(network) catch e { fail overload_error(network, e) }
 }
 
 fn rates_report(network: Network) -> Report {
@@ -67,9 +70,9 @@ fn rates_report(network: Network) -> Report {
 
 fn upgrade_report(network: Network, link_name: Str, capacity: Fraction) -> Report {
   link = network.links.find_where(each_link => each_link.name == link_name)
-    else fail failure(bad_input, "there is no link named {link_name}")
+    else fail command_error(bad_input, "there is no link named {link_name}")
   study = upgrade.study(network, link, capacity) catch e {
-    fail overload_failure(network.with_capacity(link, capacity), e)
+    fail overload_error(network.with_capacity(link, capacity), e)
   }
 
   Report { text: report.proposal(network, study) }
@@ -80,14 +83,14 @@ fn links_named(network: Network, names: [Text]) -> Set<Size> {
   var links = Set<Size>()
   for name in names {
     named = failures.first_where(group => group.name == name)
-      else fail failure(bad_input, "there is no link or group named {name}")
+      else fail command_error(bad_input, "there is no link or group named {name}")
     links.extend(named.links)
   }
 
   links
 }
 
-fn outage_report(network: Network, names: [Text]) -> Report {
+fn failure_report(network: Network, names: [Text]) -> Report {
   claim if succeeds {
     links_named(network, names) returns down
       and result.exit_code
@@ -102,11 +105,11 @@ fn outage_report(network: Network, names: [Text]) -> Report {
   before = fair_rates(network)
   after = rerouting.fair_rates(network, down) catch e {
     messages = report.overloads(network, e.links) + report.lost_guarantees(network, down)
-    fail Failure { exit_code: overloaded, messages }
+    fail CommandError { exit_code: overloaded, messages }
   }
 
   Report {
-    text: report.outage(network, down, before, after),
+    text: report.failure(network, down, before, after),
     exit_code: if rerouting.lost_guarantees(network, down).is_empty() { 0 } else { guarantee_lost },
   }
 }
@@ -119,19 +122,17 @@ fn survey_report(network: Network) -> Report {
   }
 }
 
-fn policer_report(file: cli.FileOrDash, given_step: Fraction) -> Report {
+fn policer_report(network: Network, step: Positive) -> Report {
   claim if succeeds {
-    every report.policers(network, _, settings) returned _ {
+    every report.policers(shown, _, settings) returned _ {
       result.exit_code
-        == if policing.cuts_any_guarantee(network, settings) { guarantee_lost } else { 0 }
+        == if policing.cuts_any_guarantee(shown, settings) { guarantee_lost } else { 0 }
     }
   }
 
-  step = Positive.of(copy given_step) else fail failure(bad_input, "the step must be above 0")
-  network = read_network(file)
   fair = fair_rates(network)
   settings = policing.settings(network, fair, step) catch e {
-    fail Failure { exit_code: overloaded, messages: report.too_coarse(network, e) }
+    fail CommandError { exit_code: overloaded, messages: report.too_coarse(network, e) }
   }
 
   departures = policing.departures(fair, step, settings)
@@ -147,13 +148,17 @@ fn run(command: Command) -> u8 {
   output = match command {
     :rates(file) => rates_report(read_network(file))
     :upgrade(file, link, capacity) => upgrade_report(read_network(file), link, capacity)
-    :fail(file, names) => outage_report(read_network(file), names)
+    :fail(file, names) => failure_report(read_network(file), names)
     :survey(file) => survey_report(read_network(file))
-    :policers(file, step) => policer_report(file, step)
+    :policers(file, given) => {
+      // A wrong step is reported in preference to any mistake in the file, so it's checked first.
+      step = Positive.of(copy given) else fail command_error(bad_input, "the step must be above 0")
+      policer_report(read_network(file), step)
+    }
   }
 
   io.with_stdout(print => print(output.text)) catch e {
-    fail failure(output_lost, "the output is incomplete: {e}")
+    fail command_error(output_lost, "the output is incomplete: {e}")
   }
 
   log(output.warnings)

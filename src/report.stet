@@ -68,7 +68,7 @@ pub fn proposal(network: Network, study: Study) -> Text {
   sections.join("\n")
 }
 
-pub fn outage(network: Network, down: Set<Size>, before: Allocation, after: Allocation) -> Text {
+pub fn failure(network: Network, down: Set<Size>, before: Allocation, after: Allocation) -> Text {
   proved require is_fair(network, before), rerouting.is_fair_after(network, down, after)
 
   var sections: List<Text> = ["Down: {names(network, down.keys().sorted())}\n"]

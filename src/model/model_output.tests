@@ -33,7 +33,7 @@ pub fn upgrade(plan: Plan, link: Int, capacity: Number) -> CommandResult {
   CommandResult { stdout: "{stdout}\n{conclusion(plan, link, all)}" }
 }
 
-pub fn outage(plan: Plan, down: [Int]) -> CommandResult {
+pub fn failure(plan: Plan, down: [Int]) -> CommandResult {
   if plan.flows.is_empty() or not plan.overloaded_links().is_empty() { return rates(plan) }
 
   (rerouted, cut_off) = (plan.rerouted(down), plan.cut_off(down))

@@ -95,7 +95,7 @@ test "all that is printed for a failure in a small network matches the model" (
   plan = sketch.plan()
   with_tool(() => {
     expect run_command("fail - l{first} l{second}", input: plan.file())
-      == model_output.outage(plan, [first, second])
+      == model_output.failure(plan, [first, second])
   })
 }
 
@@ -103,9 +103,9 @@ test "all that is printed for a failure in a mesh matches the model" with scenar
   set_time_limit(120s)
   plan = random_mesh(u64(each(0..80)))
   with_tool(() => {
-    expect run_command("fail - l0", input: plan.file()) == model_output.outage(plan, [0])
+    expect run_command("fail - l0", input: plan.file()) == model_output.failure(plan, [0])
     expect run_command("fail - g1 l2", input: plan.file())
-      == model_output.outage(plan, plan.groups[1] + [2])
+      == model_output.failure(plan, plan.groups[1] + [2])
   })
 }
 
