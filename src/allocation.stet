@@ -4,7 +4,7 @@ import ./filling
 import ./fraction { Fraction }
 import ./loads { Overload, load }
 import ./network { Link, Network, crosses }
-import ./ratio
+import ./proofs/ratio
 
 pub data Allocation {
   levels: List<Fraction>,  // for each flow, what it gets above its starting rate per unit of weight

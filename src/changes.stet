@@ -2,7 +2,7 @@
 import ./allocation { Allocation }
 import ./fraction { Fraction }
 import ./network { Network }
-import ./ratio
+import ./proofs/ratio
 import ./rerouting
 
 // Changes are listed in this order, and then in the file's.

@@ -1,7 +1,7 @@
 // Exact fractions of any size. They are never negative, as no quantity in a network is.
 import big { Nat }
 import system
-import ./ratio { Ratio }
+import ./proofs/ratio { Ratio }
 
 const decimal_places = 3
 const short_bits = 256  // Common divisors of numbers up to this length are quick to find.

@@ -1,8 +1,8 @@
 // What links carry at given rates, and which of them can't even carry the guarantees.
 import ./fraction { Fraction, Sum }
 import ./network { Crossing, Link, Network }
-import ./ratio { Ratio }
-import ./totals
+import ./proofs/ratio { Ratio }
+import ./proofs/totals
 
 pub spec fn value_at(numbers: [Fraction], at: Int) -> Ratio {
   if 0 <= at < numbers.size { numbers[at].value() } else { ratio.zero() }

@@ -1,6 +1,6 @@
 // Links, and the flows that cross them. Each is known by its position in the Network's list.
 import ./fraction { Fraction, Positive }
-import ./ratio { Ratio }
+import ./proofs/ratio { Ratio }
 
 // This fraction of a flow's rate goes over each of the links, as often as the link is listed.
 pub data Path { fraction: Fraction, links: List<Size> }

@@ -1,9 +1,9 @@
 // Reads a network file, whose format README.md describes.
-part meaning
+part proofs/meaning
 
 import ./fraction { Fraction, Positive }
 import ./network { Flow, Group, Link, Network, Path, add_fractions, sum_of_fractions }
-import ./ratio { Ratio }
+import ./proofs/ratio { Ratio }
 
 pub data InvalidLine { number: Int, problem: Text }
 

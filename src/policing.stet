@@ -8,7 +8,7 @@ import ./fitting
 import ./fraction { Fraction, Positive }
 import ./loads { Overload, load }
 import ./network { Network }
-import ./ratio
+import ./proofs/ratio
 import ./steps
 
 pub data Settings {

@@ -3,8 +3,8 @@ import ./allocation { Allocation, Overloaded, is_fair, is_in_order }
 import ./fraction { Fraction, Positive }
 import ./loads { Overload }
 import ./network { Flow, Network, Path, add_fractions, are_same_links, part_on, sum_of_fractions }
-import ./ratio { Ratio }
-import ./traffic
+import ./proofs/ratio { Ratio }
+import ./proofs/traffic
 
 pub spec fn avoids(path: Path, down: Set<Size>) -> Bool {
   every link in path.links { not down.has(link) }

@@ -1,7 +1,7 @@
 // Amounts in whole steps, which is how a policer takes a rate.
 import big { Nat }
 import ./fraction { Fraction, Positive }
-import ./ratio { Ratio }
+import ./proofs/ratio { Ratio }
 
 pub spec fn worth(count: Int, step: Fraction) -> Ratio {
   require count >= 0

@@ -4,7 +4,7 @@ import ./allocation { Allocation, is_fair }
 import ./fraction { Fraction, Sum }
 import ./loads { Overload, value_at }
 import ./network { Flow, Group, Network }
-import ./ratio { Ratio }
+import ./proofs/ratio { Ratio }
 import ./rerouting { has_path_left }
 
 pub data Row { name: Text, cut_off: Int, guarantees_lost: Int, outcome: Outcome }

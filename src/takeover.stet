@@ -11,9 +11,9 @@ import ./allocation { Allocation }
 import ./fraction { Fraction }
 import ./loads
 import ./network { Crossing, Link, Network, crosses }
-import ./ratio { Ratio }
-import ./totals
-import ./trials { Trial }
+import ./proofs/ratio { Ratio }
+import ./proofs/totals
+import ./proofs/trials { Trial }
 
 // From `capacity` up, the flow gains nothing more. It's then held back by `next_bottlenecks`, or
 // satisfied if there are none.

@@ -3,7 +3,7 @@ import ./allocation { Allocation, Overloaded, allocate, is_fair }
 import ./fraction { Fraction }
 import ./loads { Overload }
 import ./network { Network }
-import ./ratio
+import ./proofs/ratio
 import ./takeover { Handover, Takeover }
 
 // A link that can't carry its guarantees has no rates today, and the upgrade may be the cure.

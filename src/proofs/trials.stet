@@ -3,9 +3,9 @@
 // Two fair allocations, for two capacities, agree on every flow that stops below some level. The
 // flow that stops there in only one of them is held back by that link, since any other link would
 // have no room for it in the second allocation either.
-import ./allocation { Allocation, is_fair, is_full, leads }
-import ./loads { load, value_at }
-import ./network { Link, Network, crosses }
+import ../allocation { Allocation, is_fair, is_full, leads }
+import ../loads { load, value_at }
+import ../network { Link, Network, crosses }
 import ./ratio { Ratio }
 import ./totals
 

@@ -1,14 +1,14 @@
 // What a fair allocation means to the people who rely on it. These are stated without levels or
 // named bottlenecks where they can be, so that a slip in `is_fair` would show up here.
-import ./allocation { Allocation, is_fair, is_full }
-import ./fraction { Fraction }
-import ./loads { load }
-import ./network { Network }
-import ./policing { Settings }
+import ../allocation { Allocation, is_fair, is_full }
+import ../fraction { Fraction }
+import ../loads { load }
+import ../network { Network }
+import ../policing { Settings }
+import ../rerouting
+import ../steps
+import ../takeover
 import ./ratio
-import ./rerouting
-import ./steps
-import ./takeover
 import ./totals
 import ./traffic
 import ./trials { Trial }

@@ -1,8 +1,8 @@
 // The other claims are about a link's crossings. These lemmas say what those mean in terms of the
 // flows' paths, as the file gives them. Nothing here runs.
-import ./fraction { Fraction }
-import ./loads { load, value_at }
-import ./network { Crossing, Flow, Network, Path, crosses, crossing_part, part_on, times_listed }
+import ../fraction { Fraction }
+import ../loads { load, value_at }
+import ../network { Crossing, Flow, Network, Path, crosses, crossing_part, part_on, times_listed }
 import ./ratio { Ratio }
 import ./totals { total }
 

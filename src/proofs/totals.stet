@@ -1,5 +1,5 @@
 // Sums over a link's crossings, for claims. Nothing here runs.
-import ./network { Crossing }
+import ../network { Crossing }
 import ./ratio { Ratio }
 
 // The sum, over these crossings, of the part that crosses times some amount for the flow.
