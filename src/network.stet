@@ -1,4 +1,6 @@
 // Links, and the flows that cross them. Each is known by its position in the Network's list.
+part proofs/like_flows
+
 import ./fraction { Fraction, Positive }
 import ./proofs/ratio { Ratio }
 
@@ -212,17 +214,6 @@ pub fn Network.with_flows(self, take flows: List<Flow>) -> Network {
 
   links = @links.map(link => Link { name: link.name, capacity: link.capacity })
   Network.new(links, flows, copy @groups[..])
-}
-
-// Flows whose paths put just as much on each link can keep the same crossings.
-pub spec fn Network.with_like_flows(self, flows: List<Flow>) -> Network {
-  require flows.size == @flows.size
-  require every flow in flows { sum_of_fractions(flow.paths) == ratio.one() }
-  require every at, flow in flows {
-    every link in 0..@links.size { part_on(flow.paths, link) == part_on(@flows[at].paths, link) }
-  }
-
-  Network { links: @links, flows: Frozen.of(flows), groups: @groups }
 }
 
 // All that can fail under one name: each link alone, and then each group.

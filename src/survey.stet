@@ -5,6 +5,7 @@ import ./fraction { Fraction, Sum }
 import ./loads { Overload, value_at }
 import ./network { Flow, Group, Network }
 import ./proofs/ratio { Ratio }
+import ./proofs/unused_links
 import ./rerouting { has_path_left }
 
 pub data Row { name: Text, cut_off: Int, guarantees_lost: Int, outcome: Outcome }
@@ -83,7 +84,7 @@ fn row_for(network: Network, before: Allocation, failure: Group) -> Row {
 
   // An inventory may have thousands of links that no flow crosses, so this looks at no flow.
   if failure.links.all(link => network.links[link].crossings.is_empty()) {
-    proof rerouting.unused_links_change_nothing(network, down, before)
+    proof unused_links.change_nothing(network, down, before)
     proof no_flow_drops(network.flows, down, before.rates)
     outcome = Outcome.fits(Losses { losing: 0, rate_lost: Fraction.zero() })
     return Row { name: failure.name, cut_off: 0, guarantees_lost: 0, outcome }
