@@ -1,23 +1,17 @@
 #!/usr/bin/env python3
 """Checks that the built program, $PROGRAM, wastes no time when exact rates are thousands of digits
 long. The yardstick is the time that the same program takes just to read those rates from a file and
-put each in lowest terms, so the machine's speed doesn't matter."""
-import os
+put each in lowest terms."""
 import random
-import resource
-import subprocess
+
+from timing import expect_quick, timed
 
 MOST_YARDSTICKS = 8
 
 
-def timed_rates(lines):
-    """Returns the exact rates as they're printed, and the processor time that the run took."""
-    command = [os.environ["PROGRAM"], "rates", "-"]
-    start = resource.getrusage(resource.RUSAGE_CHILDREN).ru_utime
-    report = subprocess.check_output(command, input="\n".join(lines), text=True)
-    seconds = resource.getrusage(resource.RUSAGE_CHILDREN).ru_utime - start
+def exact_rates(report):
     flow_rows = report.split("\n\n")[0].splitlines()[1:]
-    return [row.split()[-1] for row in flow_rows], seconds
+    return [row.split()[-1] for row in flow_rows]
 
 
 def measured_network(rng, link_count, flow_count):
@@ -34,12 +28,12 @@ def measured_network(rng, link_count, flow_count):
 
 
 def main():
-    rates, seconds = timed_rates(measured_network(random.Random(1), 100, 2000))
+    report, seconds = timed(measured_network(random.Random(1), 100, 2000), "rates")
+    rates = exact_rates(report)
     assert max(map(len, rates)) > 5000
     links = [f"link l{n} {rate}" for n, rate in enumerate(rates)]
-    _, yardstick = timed_rates(links + ["flow required demand 0", "path 1 l0"])
-    print(f"the rates took {seconds:.1f} s, which is {seconds / yardstick:.1f} yardsticks")
-    assert seconds <= MOST_YARDSTICKS * yardstick
+    _, yardstick = timed(links + ["flow required demand 0", "path 1 l0"], "rates")
+    expect_quick("finding long rates", seconds, yardstick, MOST_YARDSTICKS)
 
 
 main()

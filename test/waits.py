@@ -1,27 +1,12 @@
 #!/usr/bin/env python3
-"""Checks that the built program, $PROGRAM, spends no time on what it does not print. A yardstick is
-the processor time of another run of the same program, so the machine's speed doesn't matter."""
-import os
+"""Checks that the built program, $PROGRAM, spends no time on what it does not print."""
 import random
-import resource
-import subprocess
+
+from timing import expect_quick, timed
 
 FLOWS = 8000
 MOST_FOR_UPGRADE = 8  # times as long as `rates`
 MOST_FOR_SURVEY = 3  # times as long as without the links that carry nothing
-
-
-def timed(lines, command, *arguments):
-    """Returns what the run printed, and the processor time that it took."""
-    start = resource.getrusage(resource.RUSAGE_CHILDREN).ru_utime
-    words = [os.environ["PROGRAM"], command, "-", *map(str, arguments)]
-    report = subprocess.check_output(words, input="\n".join(lines), text=True)
-    return report, resource.getrusage(resource.RUSAGE_CHILDREN).ru_utime - start
-
-
-def expect_quick(name, seconds, yardstick, most):
-    print(f"{name} took {seconds:.1f} s, which is {seconds / yardstick:.1f} yardsticks", flush=True)
-    assert seconds <= most * yardstick, name
 
 
 def check_roomy_hub():
