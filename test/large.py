@@ -66,22 +66,33 @@ def parts_by_link(capacities, flows):
     return parts
 
 
+def checked_loads(table, capacities, link_parts, rates):
+    """Checks that the rates fit every link, and every cell of the links' table against them."""
+    loads, link_rows = {}, []
+    for link, parts in link_parts.items():
+        load, capacity = sum(part * rates[name] for name, part in parts.items()), capacities[link]
+        assert load <= capacity, link
+        full = "yes" if load == capacity else "no"
+        link_rows.append([link, decimal(load), decimal(capacity), full, str(load)])
+        loads[link] = load
+    assert rows(table) == link_rows
+    return loads
+
+
 def checked_rates(capacities, flows):
     """Checks the printed rates against the rules, and every other cell against those rates."""
     flow_table, link_table = run(capacities, flows, "rates", "-").split("\n\n")
     rates = {row[0]: Fraction(row[4]) for row in rows(flow_table)}
     levels = {name: (rates[name] - start(flow)) / flow.weight for name, flow in flows.items()}
 
-    link_rows = []
+    link_parts = parts_by_link(capacities, flows)
+    loads = checked_loads(link_table, capacities, link_parts, rates)
     bottlenecks = {name: [] for name in flows}
-    for link, parts in parts_by_link(capacities, flows).items():
-        load, capacity = sum(part * rates[name] for name, part in parts.items()), capacities[link]
-        assert load <= capacity, link
-        full = "yes" if load == capacity else "no"
-        link_rows.append([link, decimal(load), decimal(capacity), full, str(load)])
+    for link, parts in link_parts.items():
+        is_full = loads[link] == capacities[link]
         highest = max((levels[name] for name in parts), default=0)
         for name in parts:
-            if load == capacity and levels[name] == highest and rates[name] < flows[name].demand:
+            if is_full and levels[name] == highest and rates[name] < flows[name].demand:
                 bottlenecks[name].append(link)
 
     flow_rows = []
@@ -93,8 +104,7 @@ def checked_rates(capacities, flows):
 
     # Python prints a fraction in lowest terms, so this checks those too.
     assert rows(flow_table) == flow_rows
-    assert rows(link_table) == link_rows
-    return Answer(rates, levels, bottlenecks, link_rows)
+    return Answer(rates, levels, bottlenecks, rows(link_table))
 
 
 def check_changes(counts, table, before, after):
@@ -145,6 +155,39 @@ def check_handovers(table, points, ample, cutoff):
         for name, point in points.items()
         if point > cutoff
     ]
+
+
+def check_upgrade(capacities, flows, before, link):
+    """Gives the link ample capacity, and checks every cell and the closing sentences."""
+
+    def with_capacity(capacity):
+        return checked_rates({**capacities, link: capacity}, flows)
+
+    report = run(capacities, flows, "upgrade", "-", link, str(AMPLE))
+    _, counts, change_table, _, handover_table, conclusion = report.split("\n\n")
+    after = with_capacity(AMPLE)
+    check_changes(counts, change_table, before, after)
+
+    points = handovers(parts_by_link(capacities, flows)[link], flows, after)
+    check_handovers(handover_table, points, after, capacities[link])
+
+    # The takeover's capacity is enough, and a hair less holds back the flows that it says are last.
+    takeover = Fraction(re.search(r"\(exactly (\d+/\d+)\)", conclusion)[1])
+    assert with_capacity(takeover).rates == after.rates
+    short = with_capacity(takeover - Fraction(1, takeover.denominator * 10**30))
+    last = [name for name, point in points.items() if point == takeover]
+    assert last
+    for name in last:
+        assert short.rates[name] < after.rates[name], name
+        assert link in short.bottlenecks[name], name
+
+    # In this network, those flows end at their demands.
+    assert not any(after.bottlenecks[name] for name in last)
+    assert conclusion == (
+        f"Beyond a capacity of {decimal(takeover)} (exactly {takeover}), "
+        f"the last flows that {link} held back are satisfied.\n"
+        f"More than that on {link} changes no rate.\n"
+    )
 
 
 def at_night(flows):
@@ -240,15 +283,15 @@ def check_policers(capacities, flows, fair, step):
         for name in flows
     ]
 
-    link_rows, blocked = [], set()
-    for link, parts in parts_by_link(capacities, flows).items():
-        load = sum(part * counts[name] * step for name, part in parts.items())
-        capacity = capacities[link]
-        assert load <= capacity, link
-        full = "yes" if load == capacity else "no"
-        link_rows.append([link, decimal(load), decimal(capacity), full, str(load)])
-        blocked.update(name for name, part in parts.items() if load + part * step > capacity)
-    assert rows(link_table) == link_rows
+    link_parts = parts_by_link(capacities, flows)
+    settings = {name: count * step for name, count in counts.items()}
+    loads = checked_loads(link_table, capacities, link_parts, settings)
+    blocked = {
+        name
+        for link, parts in link_parts.items()
+        for name, part in parts.items()
+        if loads[link] + part * step > capacities[link]
+    }
 
     # A setting isn't the nearest only if one step closer to that would break a rule.
     departures = []
@@ -294,35 +337,7 @@ def main():
     firsts = Counter(links[0] for links in before.bottlenecks.values() if links)
     [(busiest, _)] = firsts.most_common(1)
 
-    def with_capacity(capacity):
-        return checked_rates({**capacities, busiest: capacity}, flows)
-
-    report = run(capacities, flows, "upgrade", "-", busiest, str(AMPLE))
-    _, counts, change_table, _, handover_table, conclusion = report.split("\n\n")
-    after = with_capacity(AMPLE)
-    check_changes(counts, change_table, before, after)
-
-    points = handovers(parts_by_link(capacities, flows)[busiest], flows, after)
-    check_handovers(handover_table, points, after, capacities[busiest])
-
-    # The takeover's capacity is enough, and a hair less holds back the flows that it says are last.
-    takeover = Fraction(re.search(r"\(exactly (\d+/\d+)\)", conclusion)[1])
-    assert with_capacity(takeover).rates == after.rates
-    short = with_capacity(takeover - Fraction(1, takeover.denominator * 10**30))
-    last = [name for name, point in points.items() if point == takeover]
-    assert last
-    for name in last:
-        assert short.rates[name] < after.rates[name], name
-        assert busiest in short.bottlenecks[name], name
-
-    # In this network, those flows end at their demands.
-    assert not any(after.bottlenecks[name] for name in last)
-    assert conclusion == (
-        f"Beyond a capacity of {decimal(takeover)} (exactly {takeover}), "
-        f"the last flows that {busiest} held back are satisfied.\n"
-        f"More than that on {busiest} changes no rate.\n"
-    )
-
+    check_upgrade(capacities, flows, before, busiest)
     check_night(capacities, flows, busiest)
     check_failure(capacities, flows, before)
     for step in [Fraction(3), Fraction(1), Fraction(3, 7), Fraction(1, 7), Fraction(1, 10**30)]:
