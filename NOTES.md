@@ -44,18 +44,12 @@
   comment. A form feed at either end of a line is white space.
 
 ### Which problem is reported
-- Only one problem is reported. A wrong STEP comes first, then a mistake on a line of the file, then
-  a file with no flow, then the first unknown name on the command line, and then overloads.
-- A mistake in the file is given with its line. For a group that shares its name with a link, that
-  is the group's line, whichever comes first.
+- A wrong STEP comes first, then a mistake on a line of the file, then a file with no flow, then the
+  first unknown name on the command line, and then overloads.
+- Only one mistake in a file is reported, with its line. For a group that shares its name with a
+  link, that is the group's line, whichever comes first.
 - `fail` and `survey` refuse an overload before any failure, even if the failure would cure it.
 - If a report can't be written, the exit code says that, and not that a guarantee is lost.
-
-### Reports
-- Decimals have three places, and a half rounds up.
-- If several links fill at the moment that a flow freezes, all are named, in the file's order. A
-  link that fills later isn't that flow's bottleneck.
-- `upgrade` and `fail` only count the flows that keep their rates, even those that were rerouted.
 
 ### An upgrade
 - The proposed capacity may be the same as today's.
@@ -68,6 +62,7 @@
   last handover, so it may name no link, though one took over a large flow earlier.
 
 ### A failure
+- A flow that is rerouted, but keeps its rate, counts as unchanged and isn't listed.
 - A standby is the first surviving path, even if it has a link with a capacity of 0.
 - Failures that overload have no rate lost, so a survey orders them by guarantees lost alone.
 
