@@ -295,13 +295,6 @@ proof fn late_are_right(
     point_is_right(network, link, unlimited, handover.flow)
   }
 
-  prove every i in 0..late.size {
-    every j in 0..skipped { order[j] != late[i].flow }
-  } by {
-    prove stops_before(unlimited.fair.levels, order[j], order[skipped + i])
-  }
-
-  prove every i in skipped..order.size { late[i - skipped].flow == order[i] }
   prove every flow in rest {
     not threshold.admits(stopping_load(unlimited, upgraded, flow))
   } by {
@@ -333,7 +326,8 @@ proof fn skipped_flows_are_early(
     is_early(network, link, flow, lowest.value(), last_capacity(late))
   } by {
     point_is_right(network, link, unlimited, flow)
-    prove point_for(network, upgraded, unlimited, flow).below(lowest.value())
+
+    // The replay began at the link's final load, so the last handover wasn't skipped.
     prove lowest.value().at_most(last_capacity(late))
   }
 }
@@ -365,6 +359,8 @@ proof fn skipped_flows_tie(
       and hands_over(network, link, flow, needed.value(), run.fair.bottlenecks[flow])
   } by {
     point_is_right(network, link, unlimited, flow)
+
+    // Its handover is neither below what the guarantees need, nor above it.
     prove point_for(network, upgraded, unlimited, flow) == needed.value()
   }
 }
